@@ -1,0 +1,46 @@
+// Letters, words, and the list of words that may be sung.
+
+pub type Letter = u8 where 'A' <= it <= 'Z'
+
+// A word has one letter for each singer.
+pub data Word { letters: [Letter; 4] }
+
+const word_file: [u8] = embed "words.txt"
+
+pub const listed: List<Word> = read_words(word_file)
+
+fn read_words(file: [u8]) -> List<Word> {
+  file.words().list().map(entry => Word.read(entry) else panic("words.txt has a bad entry"))
+}
+
+// Reads one letter, in either case.
+pub fn read_letter(text: [u8]) -> Letter? {
+  [byte] = text.upper_ascii() else return none
+  Letter.of(byte)
+}
+
+pub fn letter_text(letter: Letter) -> Text { "{Char(letter)}" }
+
+// Reads any four letters, in either case, whether or not they're listed.
+pub fn Word.read(text: [u8]) -> Word? {
+  [a, b, c, d] = text.upper_ascii() else return none
+  Word { letters: [try Letter.of(a), try Letter.of(b), try Letter.of(c), try Letter.of(d)] }
+}
+
+pub fn Word.text(self) -> Text { @letters.map(letter_text).join("") }
+
+pub fn Word.is_listed(self) -> Bool { listed.has(self) }
+
+pub fn Word.has(self, letter: Letter) -> Bool { @letters.has(letter) }
+
+// How many singers would have to change their letter to get from this word to the other.
+pub fn Word.distance(self, other: Word) -> Int {
+  claim result == range_list(0, 4).count(at => @letters[at] != other.letters[at])
+
+  var changes = 0
+  for at in 0..4 {
+    if @letters[at] != other.letters[at] { changes += 1 }
+  }
+
+  changes
+}
