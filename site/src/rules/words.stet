@@ -2,6 +2,8 @@
 
 pub type Letter = u8 where 'A' <= it <= 'Z'
 
+pub const alphabet: List<Letter> = List.filled_by(26, at => Letter('A' + at))
+
 // A word has one letter for each singer.
 pub data Word { letters: [Letter; 4] }
 
