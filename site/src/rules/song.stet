@@ -1,0 +1,62 @@
+// A whole game, from its opening word to its latest. It's kept and shared as just its words.
+import ./choir { Choir }
+import ./night { Hour }
+import ./words { Word }
+
+// How things stand after a turn. `new_words` counts the different words since the opening one.
+pub data Turn { choir: Choir, new_words: Size }
+
+pub fn Turn.hour(self) -> Hour { night.hour_after(@new_words) }
+
+pub type Song { pub readonly turns: List<Turn> }
+  claim @turns.size > 0
+  // Every turn of every song kept the rules, even if the song came from storage or from a link.
+  claim every at in 1..@turns.size { is_fair(@turns[at - 1], @turns[at]) }
+
+spec fn is_fair(before: Turn, after: Turn) -> Bool {
+  before.choir.allows(after.choir.word)
+    and choir.follows(before.choir, after.choir, before.hour().echo_length)
+}
+
+pub fn Song.new(opening: Word) -> Song {
+  require opening.is_listed()
+  claim result.turns.size == 1 and result.turns[0].choir.word == opening
+
+  Song { turns: [Turn { choir: Choir(opening), new_words: 0 }] }
+}
+
+pub fn Song.latest(self) -> read Turn { @turns[@turns.size - 1] }
+
+pub fn Song.has_sung(self, word: Word) -> Bool { @turns.any(turn => turn.choir.word == word) }
+
+// Takes a turn, or returns false if the rules don't allow it.
+pub fn Song.sing(edit self, word: Word) -> Bool {
+  claim result == (old self).latest().choir.allows(word)
+  claim if result {
+    @turns == old @turns + [@latest()] and @latest().choir.word == word
+  }
+
+  claim if not result { identical(self, old self) }
+
+  before = @latest()
+  after = before.choir.after(word, before.hour().echo_length) else return false
+  new_words = if @has_sung(word) { before.new_words } else { before.new_words + 1 }
+  @turns.push(Turn { choir: after, new_words })
+  true
+}
+
+// The words, as in "SING-SONG-LONG".
+pub fn Song.text(self) -> Text { @turns.map(turn => turn.choir.word.text()).join("-") }
+
+// Sings the words again from the start. It gives none if any of them breaks a rule.
+pub fn Song.read(text: Str) -> Song? {
+  parts = text.split('-').list()
+  opening = try Word.read(try parts.first())
+  if not opening.is_listed() { return none }
+  var song = Song(opening)
+  for part in parts[1..] {
+    if not song.sing(try Word.read(part)) { return none }
+  }
+
+  song
+}
