@@ -1,0 +1,27 @@
+import test_tabs { BrowserTab, css }
+
+pub fn type_letters(tab: BrowserTab, letters: Str) {
+  for letter in letters.lower_ascii().chars { tab.press("{letter}") }
+}
+
+// Types each word and presses Enter. The words are written as in "SONG-LONE".
+pub fn sing(tab: BrowserTab, words: Str) {
+  for word in words.split('-') {
+    type_letters(tab, word)
+    tab.press("enter")
+  }
+}
+
+pub fn shown_word(tab: BrowserTab) -> Text { tab.texts(css(".singer .letter")).join("") }
+
+// How many units of each singer's meter are lit.
+pub fn shown_breaths(tab: BrowserTab) -> List<Int> {
+  ["bass", "tenor", "alto", "soprano"].map(voice => tab.count(css(".singer.{voice} .full")))
+}
+
+pub fn shown_advice(tab: BrowserTab) -> Text { tab.texts(css(".advice")).join("") }
+
+// Each dark key's letter and count, in alphabetical order, as in "G3 I2".
+pub fn dark_keys(tab: BrowserTab) -> Text {
+  tab.texts(css(".key.echoing")).map(text => text.replace(" ", "")).sorted().join(" ")
+}

@@ -1,0 +1,41 @@
+// The four singers, each with their letter and their breath.
+import ../rules/choir { Breath, Choir, Singer, full_breath }
+import ../rules/draft { Draft }
+
+// There's no draft while the choir is only being listened to.
+pub view Singers(choir: Choir, draft: Draft?, on.pick: Singer) {
+  <div class="singers" role="group" aria-label="The choir, singing {choir.word.text()}">
+    for singer in Singer.all {
+      held = choir.letter(singer)
+      drafted = draft?.letter(singer)
+      letter = drafted else held
+      breath = choir.breath(singer)
+      <button
+        class="plain singer {singer.name}"
+        class.changed={letter != held}
+        class.forbidden={choir.is_echoing(letter)}
+        data-breath={breath}
+        aria-label="{singer.title}: {Char(letter)}, breath {breath} of {full_breath}"
+        aria-pressed={draft?.cursor == singer}
+        disabled={draft is none}
+        on.click={on.pick(singer)}
+      >
+        <svg viewBox="0 0 120 176" aria-hidden="true">
+          <text class="letter" x="60" y="134">"{Char(letter)}"</text>
+        </svg>
+        <BreathMeter breath={breath}/>
+        <span class="name">{singer.title}</span>
+      </button>
+    }
+  </div>
+}
+
+view BreathMeter(breath: Breath) {
+  <span class="meter">
+    if breath == 0 {
+      "No breath"
+    } else {
+      for unit in 1..=full_breath { <i class.full={unit <= breath}></i> }
+    }
+  </span>
+}
