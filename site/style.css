@@ -20,3 +20,15 @@ body { background: #0c0b16; color: var(--ink); }
 .tenor { --voice: #5fd0b5; }
 .alto { --voice: #f2b45c; }
 .soprano { --voice: #f58fb0; }
+
+/* The light in the dome follows the hour. */
+.vespers { --stone: #96605c; --zenith: #4b3f8c; --horizon: #f5a06e; --starlight: 0.35; }
+.compline { --stone: #61508f; --zenith: #1c1b55; --horizon: #8f74c9; --starlight: 0.85; }
+.nocturn { --stone: #34477f; --zenith: #060a26; --horizon: #33509e; --starlight: 1; }
+.matins { --stone: #31646f; --zenith: #07182f; --horizon: #3f93a3; --starlight: 0.9; }
+.lauds { --stone: #80688a; --zenith: #3d5fa3; --horizon: #f3b4bd; --starlight: 0.25; }
+.dawn { --stone: #c2924f; --zenith: #8cc4f0; --horizon: #fff0bd; --starlight: 0; }
+
+@media (prefers-reduced-motion: reduce) {
+  * { animation: none !important; transition: none !important; }
+}

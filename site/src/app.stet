@@ -1,5 +1,6 @@
 import ./game
 import ./rules/words
+import ./views/dome { Dome }
 import ./views/keyboard { Keyboard }
 import ./views/singers { Singers }
 
@@ -21,8 +22,9 @@ fn press(event: KeyEvent) {
 }
 
 view Page() {
-  <div class="page dark" on.keydown={press(event)}>
+  <div class="page dark {game.turn.hour().name}" on.keydown={press(event)}>
     <main>
+      <Dome echoes={game.turn.choir.echoes()}/>
       <Singers choir={game.turn.choir} draft={game.draft} on.pick={game.select(value)}/>
       <p class="advice {game.guidance.tone.name}" role="status">{game.guidance.text}</p>
       <Keyboard choir={game.turn.choir}/>

@@ -1,5 +1,7 @@
 import test_tabs { css, open_tab }
-import ./helpers { dark_keys, shown_advice, shown_breaths, shown_word, sing, type_letters }
+import ./helpers {
+  dark_keys, shown_advice, shown_breaths, shown_echoes, shown_word, sing, type_letters,
+}
 
 with test_tabs
 
@@ -82,4 +84,21 @@ test "Enter presses the button that has the focus, unless there's a word to sing
   expect shown_word(tab) == "RING" and shown_breaths(tab) == [3, 3, 3, 3]
   tab.press("enter")
   expect shown_word(tab) == "RING" and shown_breaths(tab) == [3, 2, 2, 2]
+}
+
+test "the dome shows just the letters that are refused, until they fade" {
+  tab = open_tab("/")
+  expect shown_echoes(tab) == ""
+  sing(tab, "SONG-LONE-BONE")
+  expect shown_echoes(tab) == "G2 I1 L3 S2" and dark_keys(tab) == "G2 I1 L3 S2"
+  for letter in "ABCDEFGHIJKLMNOPQRSTUVWXYZ".chars {
+    type_letters(tab, "{letter}")
+    expect shown_advice(tab).contains("still echoing") == "GILS".contains("{letter}")
+    tab.press("escape")
+  }
+
+  sing(tab, "BORE")
+  expect shown_echoes(tab) == "G1 L2 N3 S1"
+  sing(tab, "FIRE")
+  expect shown_word(tab) == "FIRE" and shown_echoes(tab) == "B3 L1 N2 O3"
 }

@@ -25,3 +25,8 @@ pub fn shown_advice(tab: BrowserTab) -> Text { tab.texts(css(".advice")).join(""
 pub fn dark_keys(tab: BrowserTab) -> Text {
   tab.texts(css(".key.echoing")).map(text => text.replace(" ", "")).sorted().join(" ")
 }
+
+// The letters that float in the dome, in the same form.
+pub fn shown_echoes(tab: BrowserTab) -> Text {
+  tab.texts(css(".echo")).map(text => text.replace(" ", "")).sorted().join(" ")
+}

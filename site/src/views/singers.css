@@ -6,6 +6,10 @@
 }
 
 .singer {
+  --cover: #3a2233;
+  --glow: transparent;
+  --leaf: #f4ead5;
+  --letter: #251a26;
   display: grid;
   justify-items: center;
   gap: 3px;
@@ -15,13 +19,14 @@
   touch-action: manipulation;
 }
 
-svg { width: 100%; height: auto; overflow: visible; }
+.bass { --skin: #e2b08c; --hair: #c9c4c2; --lean: -12deg; }
+.tenor { --skin: #c58c62; --hair: #3d2a24; --lean: 10deg; }
+.alto { --skin: #96603f; --hair: #2e2030; --lean: -10deg; }
+.soprano { --skin: #f3cdb0; --hair: #a8502f; --lean: 12deg; }
 
-.letter {
-  fill: var(--ink);
-  font: 700 50px var(--font-heading);
-  text-anchor: middle;
-}
+.singer[aria-pressed="true"] { --cover: #ffc53d; --glow: rgb(255 205 100 / 0.9); }
+.changed { --leaf: #ffdf94; --letter: #8f2413; }
+.forbidden { --leaf: #26304f; --letter: var(--alarm); }
 
 .meter {
   display: flex;
@@ -48,3 +53,5 @@ svg { width: 100%; height: auto; overflow: visible; }
   letter-spacing: 0.14em;
   text-transform: uppercase;
 }
+
+[aria-pressed="true"] .name { text-decoration: underline 2px var(--gold); text-underline-offset: 5px; }

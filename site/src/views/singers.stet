@@ -1,6 +1,7 @@
 // The four singers, each with their letter and their breath.
 import ../rules/choir { Breath, Choir, Singer, full_breath }
 import ../rules/draft { Draft }
+import ./chorister { Chorister }
 
 // There's no draft while the choir is only being listened to.
 pub view Singers(choir: Choir, draft: Draft?, on.pick: Singer) {
@@ -14,15 +15,13 @@ pub view Singers(choir: Choir, draft: Draft?, on.pick: Singer) {
         class="plain singer {singer.name}"
         class.changed={letter != held}
         class.forbidden={choir.is_echoing(letter)}
-        data-breath={breath}
+        style.--vigor={F64(breath) / F64(full_breath)}
         aria-label="{singer.title}: {Char(letter)}, breath {breath} of {full_breath}"
         aria-pressed={draft?.cursor == singer}
         disabled={draft is none}
         on.click={on.pick(singer)}
       >
-        <svg viewBox="0 0 120 176" aria-hidden="true">
-          <text class="letter" x="60" y="134">"{Char(letter)}"</text>
-        </svg>
+        <Chorister singer={singer} letter={letter}/>
         <BreathMeter breath={breath}/>
         <span class="name">{singer.title}</span>
       </button>

@@ -1,0 +1,37 @@
+.page {
+  position: relative;
+  isolation: isolate;
+  overflow: clip;
+  color: var(--ink);
+}
+
+/* The wall fades into the dark behind the keys. */
+.page::after {
+  content: "";
+  position: absolute;
+  z-index: -1;
+  inset: 0;
+  background: linear-gradient(transparent 52dvh, #0c0b16 86dvh);
+}
+
+main {
+  display: flex;
+  flex-direction: column;
+  align-items: center;
+  height: 100dvh;
+  min-height: 34rem;
+  padding: 0.5rem 0.5rem 1rem;
+}
+
+.advice {
+  display: grid;
+  place-items: center;
+  min-height: 3.2rem;
+  margin: 0;
+  font: italic 1.1rem/1.25 var(--font-heading);
+  text-align: center;
+  text-wrap: balance;
+}
+
+.advice.ready { color: var(--gold); }
+.advice.urgent, .advice.refused { color: var(--alarm); }

@@ -1,0 +1,42 @@
+.dome {
+  position: relative;
+  z-index: -1;
+  flex: 1;
+  width: 100%;
+  min-height: 11rem;
+  pointer-events: none;
+}
+
+svg { position: absolute; inset: 0; width: 100%; height: 100%; overflow: visible; }
+
+/* The page sets these colors by the hour. */
+stop, .wall, .stars { transition: stop-color 4s, fill 4s, opacity 4s; }
+.lit { stop-color: var(--stone); }
+.shaded { stop-color: color-mix(in srgb, var(--stone) 42%, #0b0a16); }
+.unlit { stop-color: color-mix(in srgb, var(--stone) 18%, #0b0a16); }
+.zenith { stop-color: var(--zenith); }
+.horizon { stop-color: var(--horizon); }
+.wall { fill: color-mix(in srgb, var(--stone) 13%, #0b0a16); }
+.stars { fill: #fff8e6; opacity: var(--starlight); }
+
+.coffers { fill: rgb(4 3 14 / 0.17); stroke: rgb(255 235 210 / 0.055); stroke-linejoin: round; }
+.niche { stroke: rgb(255 235 210 / 0.05); stroke-width: 5; }
+.rim { fill: rgb(255 235 210 / 0.1); stroke: rgb(240 195 110 / 0.45); stroke-width: 1.5; }
+.cornice { fill: none; stroke: #2c2533; stroke-width: 16; }
+.dentils { fill: none; stroke: rgb(240 195 110 / 0.2); stroke-width: 6; stroke-dasharray: 6 7; }
+
+.echo {
+  fill: #e3eeff;
+  font: italic 42px var(--font-heading);
+  text-anchor: middle;
+  transition: translate 1.6s ease-in-out, opacity 1.6s;
+  animation: rise 1.5s ease-out;
+}
+
+.turns { fill: var(--echo); font: 600 16px var(--font-sans); }
+.drift { animation: drift 7s ease-in-out infinite; }
+.ripple { fill: none; stroke: var(--echo); opacity: 0; animation: ripple 4s ease-out infinite; }
+
+@keyframes rise { from { translate: 320px 440px; opacity: 0; } }
+@keyframes drift { 50% { translate: 5px -6px; } }
+@keyframes ripple { 0% { scale: 0.55; } 25% { opacity: 0.4; } 100% { scale: 1.2; opacity: 0; } }
