@@ -22,16 +22,3 @@ main {
   min-height: 34rem;
   padding: 0.5rem 0.5rem 1rem;
 }
-
-.advice {
-  display: grid;
-  place-items: center;
-  min-height: 3.2rem;
-  margin: 0;
-  font: italic 1.1rem/1.25 var(--font-heading);
-  text-align: center;
-  text-wrap: balance;
-}
-
-.advice.ready { color: var(--gold); }
-.advice.urgent, .advice.refused { color: var(--alarm); }

@@ -1,8 +1,14 @@
 import ./game
+import ./music/speaker { Speaker, WebSpeaker }
+import ./performance
 import ./rules/words
 import ./views/dome { Dome }
-import ./views/keyboard { Keyboard }
+import ./views/panels { Panel }
 import ./views/singers { Singers }
+
+with Speaker = WebSpeaker {}
+
+live is_playing = performance.has_begun and not game.is_over
 
 fn press(event: KeyEvent) {
   if event.ctrl or event.meta or event.alt or game.is_over { return }
@@ -18,6 +24,7 @@ fn press(event: KeyEvent) {
     key => game.write(words.read_letter(key) else return)
   }
 
+  performance.begin()
   event.prevent_default()
 }
 
@@ -25,9 +32,13 @@ view Page() {
   <div class="page dark {game.turn.hour().name}" on.keydown={press(event)}>
     <main>
       <Dome echoes={game.turn.choir.echoes()}/>
-      <Singers choir={game.turn.choir} draft={game.draft} on.pick={game.select(value)}/>
-      <p class="advice {game.guidance.tone.name}" role="status">{game.guidance.text}</p>
-      <Keyboard choir={game.turn.choir}/>
+      <Singers
+        choir={game.turn.choir}
+        draft={if @is_playing { game.draft } else { none }}
+        is_singing={@is_playing}
+        on.pick={game.select(value)}
+      />
+      <Panel/>
     </main>
   </div>
 }

@@ -1,12 +1,14 @@
-import test_tabs { css, open_tab }
+import test_tabs { css, open_tab, wait }
+import ./music/speaker { Speaker }
 import ./helpers {
-  dark_keys, shown_advice, shown_breaths, shown_echoes, shown_word, sing, type_letters,
+  FakeSpeaker, dark_keys, heard_words, open_game, shown_advice, shown_breaths, shown_echoes,
+  shown_word, sing, type_letters,
 }
 
-with test_tabs
+with test_tabs, Speaker = FakeSpeaker {}
 
 test "typing a word changes the letters, the breaths and the keys" {
-  tab = open_tab("/")
+  tab = open_game()
   expect shown_word(tab) == "SING" and shown_breaths(tab) == [3, 3, 3, 3] and dark_keys(tab) == ""
   sing(tab, "SONG-LONE")
   expect shown_word(tab) == "LONE" and shown_breaths(tab) == [3, 2, 1, 3]
@@ -14,7 +16,7 @@ test "typing a word changes the letters, the breaths and the keys" {
 }
 
 test "a singer can be picked and given a letter with the pointer" {
-  tab = open_tab("/")
+  tab = open_game()
   tab.click("Tenor: I, breath 3 of 3")
   tab.click("U")
   tab.click("Erase")
@@ -24,7 +26,7 @@ test "a singer can be picked and given a letter with the pointer" {
 }
 
 test "the arrow keys pick a singer, and Escape starts the word again" {
-  tab = open_tab("/")
+  tab = open_game()
   for key in ["left", "right", "right", "right", "right", "k"] { tab.press(key) }
   expect shown_word(tab) == "SINK"
   tab.press("escape")
@@ -41,7 +43,7 @@ test "a refused word costs nothing, and the page says why it was refused" {
     ("BIKE", "I is still echoing, for 1 more turn."),
     ("CONE", "The Alto has no breath left to hold the N."),
   )
-  tab = open_tab("/")
+  tab = open_game()
   sing(tab, "SONG-LONE-BONE-{word}")
   expect shown_advice(tab) == reason
   expect shown_word(tab) == "BONE" and shown_breaths(tab) == [3, 1, 0, 2]
@@ -50,7 +52,7 @@ test "a refused word costs nothing, and the page says why it was refused" {
 }
 
 test "half a word isn't complained of, unless it has an echo in it" {
-  tab = open_tab("/")
+  tab = open_game()
   sing(tab, "SONG")
   type_letters(tab, "X")
   expect shown_advice(tab).starts_with("Change one or two letters.")
@@ -60,7 +62,7 @@ test "half a word isn't complained of, unless it has an echo in it" {
 }
 
 test "the page warns of a word that would end the song" {
-  tab = open_tab("/")
+  tab = open_game()
   sing(tab, "RING-KING")
   type_letters(tab, "WING")
   expect shown_advice(tab) == "WING would be the last word of the song."
@@ -68,7 +70,7 @@ test "the page warns of a word that would end the song" {
 
 // These counts were worked out by a separate program.
 test "the page counts the words that fit, now and after the one that's typed" {
-  tab = open_tab("/")
+  tab = open_game()
   expect shown_advice(tab) == "Change one or two letters. 113 words would fit."
   type_letters(tab, "SO")
   expect shown_advice(tab) == "SONG fits, and leaves 93 words to go on with."
@@ -77,7 +79,7 @@ test "the page counts the words that fit, now and after the one that's typed" {
 }
 
 test "Enter presses the button that has the focus, unless there's a word to sing" {
-  tab = open_tab("/")
+  tab = open_game()
   tab.press("enter")
   expect shown_advice(tab) == "Give one or two singers a new letter first."
   tab.press_in("R", "enter")
@@ -87,7 +89,7 @@ test "Enter presses the button that has the focus, unless there's a word to sing
 }
 
 test "the dome shows just the letters that are refused, until they fade" {
-  tab = open_tab("/")
+  tab = open_game()
   expect shown_echoes(tab) == ""
   sing(tab, "SONG-LONE-BONE")
   expect shown_echoes(tab) == "G2 I1 L3 S2" and dark_keys(tab) == "G2 I1 L3 S2"
@@ -101,4 +103,64 @@ test "the dome shows just the letters that are refused, until they fade" {
   expect shown_echoes(tab) == "G1 L2 N3 S1"
   sing(tab, "FIRE")
   expect shown_word(tab) == "FIRE" and shown_echoes(tab) == "B3 L1 N2 O3"
+}
+
+test "nothing sounds until the player begins, and then each word that's sung does" {
+  tab = open_tab("/")
+  wait(5s)
+  expect heard_words() == "" and Speaker.wake.calls.size == 0
+  tab.click("Begin singing")
+  sing(tab, "SONG-XXXX-LONE")
+  expect heard_words() == "SING-SONG-LONE"
+}
+
+test "typing begins the song too, and the first key isn't lost" {
+  tab = open_tab("/")
+  sing(tab, "RING")
+  expect heard_words() == "SING-RING"
+}
+
+test "the choir is quiet while the tab is hidden" {
+  tab = open_game()
+  hushes = Speaker.hush.calls.size
+  tab.hide()
+  expect Speaker.hush.calls.size == hushes + 1
+  tab.show()
+  expect heard_words() == "SING-SING"
+}
+
+test "the song ends when no word can relieve the exhausted singers, and its last chord fades" {
+  (words, reason) = each(
+    ("SANK-SATE-STYE", "No word can relieve the Bass."),
+    ("ZINC-FIND-MINX", "No word can relieve the Tenor and Alto."),
+    ("RING-KING-WING", "No word can relieve the Tenor, Alto and Soprano."),
+  )
+  tab = open_game()
+  hushes = Speaker.hush.calls.size
+  sing(tab, words)
+  expect tab.is_visible("The song has ended") and tab.is_visible(reason)
+  type_letters(tab, "BE")
+  expect words.ends_with(shown_word(tab)) and Speaker.hush.calls.size == hushes
+  wait(4s)
+  expect Speaker.hush.calls.size == hushes + 1
+}
+
+test "the song goes on while even one word would do" {
+  tab = open_game()
+  sing(tab, "RING-KING-KINK")
+  expect shown_advice(tab)
+    == "The Tenor and Alto are out of breath and must change. 1 word would fit."
+  sing(tab, "KOOK")
+  expect shown_breaths(tab) == [1, 3, 3, 2]
+}
+
+test "a choir that's blocked but has breath holds its chord" {
+  tab = open_game()
+  sing(tab, "BINS-BASS-BALL-DOLL-DORM-DODO-UNDO-INTO-INKY-IFFY")
+  expect shown_advice(tab).starts_with("The echoes block every word")
+  expect shown_breaths(tab) == [1, 3, 3, 2] and shown_echoes(tab) == "D1 K4 N4 O3 T3 U1"
+  tab.click("Hold")
+  expect shown_breaths(tab) == [0, 2, 2, 1] and shown_echoes(tab) == "K3 N3 O2 T2"
+  sing(tab, "DEFY")
+  expect shown_word(tab) == "DEFY"
 }

@@ -1,4 +1,6 @@
-import test_tabs { BrowserTab, css }
+import test_tabs { BrowserTab, css, open_tab }
+import ./music/score { Bar }
+import ./music/speaker { Speaker }
 
 pub fn type_letters(tab: BrowserTab, letters: Str) {
   for letter in letters.lower_ascii().chars { tab.press("{letter}") }
@@ -29,4 +31,26 @@ pub fn dark_keys(tab: BrowserTab) -> Text {
 // The letters that float in the dome, in the same form.
 pub fn shown_echoes(tab: BrowserTab) -> Text {
   tab.texts(css(".echo")).map(text => text.replace(" ", "")).sorted().join(" ")
+}
+
+pub data FakeSpeaker {}
+
+pub FakeSpeaker is Speaker {
+  fn wake(self) {}
+  fn play(self, _bar: Bar) {}
+  fn hush(self, _fade_seconds: F64) {}
+}
+
+// The word of each bar that has been played, as in "SING-SONG".
+pub fn heard_words() -> Text {
+  Speaker.play.calls
+    .map(call => call.args.bar.notes.map(note => "{Char(note.letter)}").join(""))
+    .join("-")
+}
+
+// Opens the page, and gets past its welcome.
+pub fn open_game() -> BrowserTab {
+  tab = open_tab("/")
+  tab.click("Begin singing")
+  tab
 }

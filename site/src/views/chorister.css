@@ -25,7 +25,7 @@ svg { width: 100%; height: auto; overflow: visible; }
   transition: translate 1s, rotate 1s;
 }
 
-.mouth { fill: #3b1418; }
+.mouth { fill: #3b1418; transition: rx 0.5s, ry 0.5s; }
 .cover { fill: var(--cover); filter: drop-shadow(0 0 7px var(--glow)); transition: fill 0.2s; }
 .leaf { fill: var(--leaf); transition: fill 0.2s; }
 

@@ -1,8 +1,9 @@
 // The drawing of one singer, who holds up a letter in a choirbook.
+import ../music/timbre { Vowel }
 import ../rules/choir { Singer }
 import ../rules/words { Letter }
 
-pub view Chorister(singer: Singer, letter: Letter) {
+pub view Chorister(singer: Singer, letter: Letter, vowel: Vowel) {
   <svg viewBox="0 0 120 176" aria-hidden="true">
     <linearGradient id="robe-{Int(singer)}" x2="0" y2="1">
       <stop class="cloth" offset="0"/>
@@ -17,7 +18,7 @@ pub view Chorister(singer: Singer, letter: Letter) {
     />
     <path class="folds" d="M34 146L30 172M60 150V174M86 146L90 172"/>
     <path class="collar" d="M38 57Q60 47 82 57Q76 70 60 72Q44 70 38 57Z"/>
-    <Head singer={singer}/>
+    <Head singer={singer} vowel={vowel}/>
     <path class="cover" d="M22 82H98V147Q78 144 60 149Q42 144 22 147Z"/>
     <path class="leaf" d="M26 79Q44 75 60 80Q76 75 94 79V143Q76 139 60 144Q44 139 26 143Z"/>
     <ellipse class="skin" cx="23" cy="122" rx="5.5" ry="8"/>
@@ -26,13 +27,13 @@ pub view Chorister(singer: Singer, letter: Letter) {
   </svg>
 }
 
-view Head(singer: Singer) {
+view Head(singer: Singer, vowel: Vowel) {
   <g class="head">
     <path class="hair" d={hair_behind(singer)}/>
     <ellipse class="skin" cx="60" cy="35" rx="16.5" ry="19.5"/>
     <path class="hair" d={hair_in_front(singer)}/>
     <path class="eyes" d="M49.5 33q3.5 3 7 0M63.5 33q3.5 3 7 0"/>
-    <ellipse class="mouth" cx="60" cy="45" rx="3.6" ry="4.6"/>
+    <ellipse class="mouth" cx="60" cy="45" rx={vowel.mouth_width} ry={vowel.mouth_height}/>
   </g>
 }
 

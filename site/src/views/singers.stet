@@ -1,10 +1,11 @@
 // The four singers, each with their letter and their breath.
+import ../music/timbre
 import ../rules/choir { Breath, Choir, Singer, full_breath }
 import ../rules/draft { Draft }
 import ./chorister { Chorister }
 
 // There's no draft while the choir is only being listened to.
-pub view Singers(choir: Choir, draft: Draft?, on.pick: Singer) {
+pub view Singers(choir: Choir, draft: Draft?, is_singing: Bool, on.pick: Singer) {
   <div class="singers" role="group" aria-label="The choir, singing {choir.word.text()}">
     for singer in Singer.all {
       held = choir.letter(singer)
@@ -21,7 +22,11 @@ pub view Singers(choir: Choir, draft: Draft?, on.pick: Singer) {
         disabled={draft is none}
         on.click={on.pick(singer)}
       >
-        <Chorister singer={singer} letter={letter}/>
+        <Chorister
+          singer={singer}
+          letter={letter}
+          vowel={if is_singing { timbre.vowel_of(held) } else { :hum }}
+        />
         <BreathMeter breath={breath}/>
         <span class="name">{singer.title}</span>
       </button>

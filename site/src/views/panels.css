@@ -1,0 +1,25 @@
+/* Every panel is as tall as the keyboard's, so that the choir stays still when it changes. */
+.panel {
+  display: flex;
+  flex-direction: column;
+  align-items: center;
+  justify-content: center;
+  width: min(100%, 36rem);
+  min-height: calc(3 * var(--key-height) + 4.2rem);
+  text-align: center;
+}
+
+h2 { margin: 0.4rem 0 0; color: var(--gold); font: clamp(1.2rem, 5vw, 1.55rem) var(--font-heading); }
+p { margin: 0.4rem 0.5rem 0.8rem; font: 1.04rem/1.35 var(--font-heading); text-wrap: balance; }
+button { min-height: 2.6rem; padding-inline: 1.1rem; }
+
+.advice {
+  display: grid;
+  place-items: center;
+  min-height: 3.3rem;
+  margin: 0;
+  font: italic clamp(1rem, 4vw, 1.15rem)/1.2 var(--font-heading);
+}
+
+.advice.ready { color: var(--gold); }
+.advice.urgent, .advice.refused { color: var(--alarm); }

@@ -1,0 +1,32 @@
+// What's under the choir: a welcome, then the keys, and then how the song ended.
+import ../advice
+import ../game
+import ../performance
+import ./keyboard { Keyboard }
+
+pub view Panel() {
+  <div class="panel">
+    if not performance.has_begun {
+      <Welcome/>
+    } else if game.is_over {
+      <Ending/>
+    } else {
+      <p class="advice {game.guidance.tone.name}" role="status">{game.guidance.text}</p>
+      <Keyboard choir={game.turn.choir}/>
+    }
+  </div>
+}
+
+view Welcome() {
+  <h2>"Keep the word sounding until dawn"</h2>
+  <p>
+    "Change one or two letters to make another word. Only the singers who change get to breathe, "
+    "and a letter that's left behind can't be sung again until its echo fades."
+  </p>
+  <button class="primary" autofocus on.click={performance.begin()}>"Begin singing"</button>
+}
+
+view Ending() {
+  <h2 role="status">"The song has ended"</h2>
+  <p>{advice.ending(game.turn.choir)}</p>
+}
