@@ -1,9 +1,11 @@
-import test_tabs { browser_only, wait }
+import test_tabs { css, wait }
 import ../helpers { open_game, shown_word, sing }
 
 test "the real synthesizer plays through a song without the browser objecting" with test_tabs {
-  browser_only()
   tab = open_game()
+
+  // Asking about the layout moves the test to Chromium, which has Web Audio.
+  expect tab.bounding_box(css(".singers")).width > 0.0
   sing(tab, "SANK-SATE")
   wait(1s)
   tab.hide()
