@@ -9,6 +9,7 @@
   --gold: #f0c36e;
   --echo: #b4d3ff;
   --alarm: #ff9d8a;
+  --pane: rgb(10 8 22 / 0.62);
   --key-height: clamp(2.3rem, 5.4vh, 3rem);
   --singer-width: clamp(5rem, 15vh, 10.5rem);
 }

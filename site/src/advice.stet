@@ -65,6 +65,10 @@ pub fn explain(choir: Choir, word: Word, refusal: Refusal) -> Advice {
 
 pub fn ending(choir: Choir) -> Text { "No word can relieve the {names(choir.exhausted())}." }
 
+pub fn summary(turn: Turn) -> Text {
+  "The choir sang {turn.new_words.with_noun("new word", "new words")}, and reached {turn.hour().title}."
+}
+
 // As in "Bass, Tenor and Alto".
 fn names(singers: [Singer]) -> Text {
   titles = singers.map(singer => "{singer.title}")

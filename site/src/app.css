@@ -2,6 +2,9 @@
   position: relative;
   isolation: isolate;
   overflow: clip;
+  display: grid;
+  grid-template: "masthead" 3rem "hours" 2rem "stage" max(100svh - 5rem, 30rem) "sheet" auto / minmax(0, 1fr);
+  padding-inline: 0.6rem;
   color: var(--ink);
 }
 
@@ -15,10 +18,19 @@
 }
 
 main {
+  grid-area: stage;
   display: flex;
   flex-direction: column;
   align-items: center;
-  height: 100dvh;
-  min-height: 34rem;
-  padding: 0.5rem 0.5rem 1rem;
+  padding-bottom: 0.7rem;
+}
+
+@media (width >= 66rem) {
+  .page {
+    grid-template: "masthead stage sheet" auto "hours stage sheet" minmax(0, 1fr) / 14.5rem 1fr 14.5rem;
+    height: max(100dvh, 36rem);
+    padding: 1.3rem;
+  }
+
+  main { margin-block: -1rem; }
 }

@@ -1,8 +1,12 @@
+import widgets/dialog
+import widgets/tooltips
 import ./game
 import ./music/speaker { Speaker, WebSpeaker }
 import ./performance
 import ./rules/words
 import ./views/dome { Dome }
+import ./views/hours { Hours }
+import ./views/masthead { Masthead }
 import ./views/panels { Panel }
 import ./views/singers { Singers }
 
@@ -30,6 +34,8 @@ fn press(event: KeyEvent) {
 
 view Page() {
   <div class="page dark {game.turn.hour().name}" on.keydown={press(event)}>
+    <Masthead/>
+    <Hours turn={game.turn}/>
     <main>
       <Dome echoes={game.turn.choir.echoes()}/>
       <Singers
@@ -40,5 +46,7 @@ view Page() {
       />
       <Panel/>
     </main>
+    <dialog.ConfirmDialog/>
+    <tooltips.Tooltips/>
   </div>
 }

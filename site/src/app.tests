@@ -2,7 +2,7 @@ import test_tabs { css, open_tab, wait }
 import ./music/speaker { Speaker }
 import ./helpers {
   FakeSpeaker, dark_keys, heard_words, open_game, shown_advice, shown_breaths, shown_echoes,
-  shown_word, sing, type_letters,
+  shown_word, enter_words, type_letters,
 }
 
 with test_tabs, Speaker = FakeSpeaker {}
@@ -10,7 +10,7 @@ with test_tabs, Speaker = FakeSpeaker {}
 test "typing a word changes the letters, the breaths and the keys" {
   tab = open_game()
   expect shown_word(tab) == "SING" and shown_breaths(tab) == [3, 3, 3, 3] and dark_keys(tab) == ""
-  sing(tab, "SONG-LONE")
+  enter_words(tab, "SONG-LONE")
   expect shown_word(tab) == "LONE" and shown_breaths(tab) == [3, 2, 1, 3]
   expect dark_keys(tab) == "G3 I2 S3"
 }
@@ -44,16 +44,16 @@ test "a refused word costs nothing, and the page says why it was refused" {
     ("CONE", "The Alto has no breath left to hold the N."),
   )
   tab = open_game()
-  sing(tab, "SONG-LONE-BONE-{word}")
+  enter_words(tab, "SONG-LONE-BONE-{word}")
   expect shown_advice(tab) == reason
   expect shown_word(tab) == "BONE" and shown_breaths(tab) == [3, 1, 0, 2]
-  sing(tab, "BORE")
+  enter_words(tab, "BORE")
   expect shown_word(tab) == "BORE"
 }
 
 test "half a word isn't complained of, unless it has an echo in it" {
   tab = open_game()
-  sing(tab, "SONG")
+  enter_words(tab, "SONG")
   type_letters(tab, "X")
   expect shown_advice(tab).starts_with("Change one or two letters.")
   type_letters(tab, "I")
@@ -63,7 +63,7 @@ test "half a word isn't complained of, unless it has an echo in it" {
 
 test "the page warns of a word that would end the song" {
   tab = open_game()
-  sing(tab, "RING-KING")
+  enter_words(tab, "RING-KING")
   type_letters(tab, "WING")
   expect shown_advice(tab) == "WING would be the last word of the song."
 }
@@ -74,7 +74,7 @@ test "the page counts the words that fit, now and after the one that's typed" {
   expect shown_advice(tab) == "Change one or two letters. 113 words would fit."
   type_letters(tab, "SO")
   expect shown_advice(tab) == "SONG fits, and leaves 93 words to go on with."
-  sing(tab, "NG-LONE-BONE")
+  enter_words(tab, "NG-LONE-BONE")
   expect shown_advice(tab) == "The Alto is out of breath and must change. 67 words would fit."
 }
 
@@ -91,7 +91,7 @@ test "Enter presses the button that has the focus, unless there's a word to sing
 test "the dome shows just the letters that are refused, until they fade" {
   tab = open_game()
   expect shown_echoes(tab) == ""
-  sing(tab, "SONG-LONE-BONE")
+  enter_words(tab, "SONG-LONE-BONE")
   expect shown_echoes(tab) == "G2 I1 L3 S2" and dark_keys(tab) == "G2 I1 L3 S2"
   for letter in "ABCDEFGHIJKLMNOPQRSTUVWXYZ".chars {
     type_letters(tab, "{letter}")
@@ -99,9 +99,9 @@ test "the dome shows just the letters that are refused, until they fade" {
     tab.press("escape")
   }
 
-  sing(tab, "BORE")
+  enter_words(tab, "BORE")
   expect shown_echoes(tab) == "G1 L2 N3 S1"
-  sing(tab, "FIRE")
+  enter_words(tab, "FIRE")
   expect shown_word(tab) == "FIRE" and shown_echoes(tab) == "B3 L1 N2 O3"
 }
 
@@ -110,13 +110,13 @@ test "nothing sounds until the player begins, and then each word that's sung doe
   wait(5s)
   expect heard_words() == "" and Speaker.wake.calls.size == 0
   tab.click("Begin singing")
-  sing(tab, "SONG-XXXX-LONE")
+  enter_words(tab, "SONG-XXXX-LONE")
   expect heard_words() == "SING-SONG-LONE"
 }
 
 test "typing begins the song too, and the first key isn't lost" {
   tab = open_tab("/")
-  sing(tab, "RING")
+  enter_words(tab, "RING")
   expect heard_words() == "SING-RING"
 }
 
@@ -137,8 +137,9 @@ test "the song ends when no word can relieve the exhausted singers, and its last
   )
   tab = open_game()
   hushes = Speaker.hush.calls.size
-  sing(tab, words)
-  expect tab.is_visible("The song has ended") and tab.is_visible(reason)
+  enter_words(tab, words)
+  expect tab.is_visible("The song has ended")
+  expect tab.is_visible("{reason} The choir sang 3 new words, and reached Vespers.")
   type_letters(tab, "BE")
   expect words.ends_with(shown_word(tab)) and Speaker.hush.calls.size == hushes
   wait(4s)
@@ -147,20 +148,20 @@ test "the song ends when no word can relieve the exhausted singers, and its last
 
 test "the song goes on while even one word would do" {
   tab = open_game()
-  sing(tab, "RING-KING-KINK")
+  enter_words(tab, "RING-KING-KINK")
   expect shown_advice(tab)
     == "The Tenor and Alto are out of breath and must change. 1 word would fit."
-  sing(tab, "KOOK")
+  enter_words(tab, "KOOK")
   expect shown_breaths(tab) == [1, 3, 3, 2]
 }
 
 test "a choir that's blocked but has breath holds its chord" {
   tab = open_game()
-  sing(tab, "BINS-BASS-BALL-DOLL-DORM-DODO-UNDO-INTO-INKY-IFFY")
+  enter_words(tab, "BINS-BASS-BALL-DOLL-DORM-DODO-UNDO-INTO-INKY-IFFY")
   expect shown_advice(tab).starts_with("The echoes block every word")
   expect shown_breaths(tab) == [1, 3, 3, 2] and shown_echoes(tab) == "D1 K4 N4 O3 T3 U1"
   tab.click("Hold")
   expect shown_breaths(tab) == [0, 2, 2, 1] and shown_echoes(tab) == "K3 N3 O2 T2"
-  sing(tab, "DEFY")
+  enter_words(tab, "DEFY")
   expect shown_word(tab) == "DEFY"
 }

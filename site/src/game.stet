@@ -1,22 +1,30 @@
 // The game in progress, and all that the player can do to it.
+import json { Json }
+import storage
 import ./advice { Advice }
 import ./rules/choir { Singer }
 import ./rules/draft { Draft }
 import ./rules/song { Song }
 import ./rules/words { Letter, Word }
 
-const first_opening = Word { letters: ['S', 'I', 'N', 'G'] }
+data SavedGame { words: Text = "" }
+SavedGame is Json
 
-pub var song = Song(first_opening)
+live saved = storage.slot("dome.game", SavedGame {}, on.outside_change: clear_draft())
+live best_saved = storage.slot("dome.best", 0)
+
 pub var draft = Draft()
 
 // Why the word that was last offered was refused. It stays until the player types again.
 var complaint: Advice? = none
 
+pub live song = Song.read(@saved.value.words) else Song(words.openings[0])
 pub live turn = @song.latest()
 pub live is_over = @turn.choir.is_over()
 pub live must_hold = @turn.choir.must_hold()
 pub live guidance = @complaint else advice.for_draft(@turn, @draft)
+pub live score = @turn.new_words
+pub live best = max(@best_saved.value, @score)
 
 pub fn write(letter: Letter) {
   @complaint = none
@@ -42,6 +50,18 @@ pub fn sing() {
   choir = @turn.choir
   word = if @must_hold { choir.word } else { @draft.over(choir.word) }
   clear_draft()
-  if @song.sing(word) { return }
+  var longer = copy @song
+  if longer.sing(word) { return save(longer) }
   @complaint = choir.refusal(word).map(refusal => advice.explain(choir, word, refusal))
+}
+
+pub fn start_over() {
+  others = words.openings.filter(word => word != @song.turns[0].choir.word)
+  clear_draft()
+  save(Song(others[Random.below(others.size)]))
+}
+
+fn save(song: Song) {
+  @saved.set(SavedGame { words: song.text() })
+  if @score > @best_saved.value { @best_saved.set(@score) }
 }

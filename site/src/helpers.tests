@@ -7,7 +7,7 @@ pub fn type_letters(tab: BrowserTab, letters: Str) {
 }
 
 // Types each word and presses Enter. The words are written as in "SONG-LONE".
-pub fn sing(tab: BrowserTab, words: Str) {
+pub fn enter_words(tab: BrowserTab, words: Str) {
   for word in words.split('-') {
     type_letters(tab, word)
     tab.press("enter")

@@ -1,12 +1,16 @@
 // What's being seen and heard just now.
+import storage
+import widgets/dialog
 import ./game
 import ./music/score { Bar }
 import ./music/speaker { Speaker }
 
 // The choir is silent until the player has done something, as browsers insist.
 pub var has_begun = false
-pub var is_muted = false
 var is_in_sight = true
+
+live muted = storage.slot("dome.muted", false)
+pub live is_muted = @muted.value
 
 pub live bars = score.compose(game.song)
 
@@ -18,8 +22,27 @@ pub fn begin() {
 }
 
 pub fn toggle_mute() {
-  @is_muted = not @is_muted
+  @muted.set(not @is_muted)
   if @has_begun { Speaker.wake() }
+}
+
+pub action start_new_song() {
+  skip if running
+
+  if game.song.turns.size > 1 and not game.is_over {
+    detail = "This one can still go on, and it won't be kept."
+    if not await dialog.confirm(
+      "Start a new song?",
+      detail: detail,
+      accept: "Start anew",
+      decline: "Keep singing",
+    ) {
+      return
+    }
+  }
+
+  game.start_over()
+  begin()
 }
 
 task keep_sounding {

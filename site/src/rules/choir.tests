@@ -58,3 +58,7 @@ test "no word can relieve three singers at once" {
   expect not choir_after("SING RING KING").is_over()
   expect choir_after("SING RING KING WING").is_over()
 }
+
+test "every opening word has plenty of ways on" {
+  for opening in words.openings { expect Choir(opening).ways_on().size > 60 }
+}

@@ -11,8 +11,12 @@ const word_file: [u8] = embed "words.txt"
 
 pub const listed: List<Word> = read_words(word_file)
 
+// The words that a song may open with. Each has plenty of ways on.
+pub const openings: List<Word> =
+  read_words("SING TONE TUNE DOME BELL NOTE LUTE HARP CALM MOON WIND HOPE SOUL DUSK LAMP HALL")
+
 fn read_words(file: [u8]) -> List<Word> {
-  file.words().list().map(entry => Word.read(entry) else panic("words.txt has a bad entry"))
+  file.words().list().map(entry => Word.read(entry) else panic("a word list has a bad entry"))
 }
 
 // Reads one letter, in either case.

@@ -6,10 +6,10 @@ import ./keyboard { Keyboard }
 
 pub view Panel() {
   <div class="panel">
-    if not performance.has_begun {
-      <Welcome/>
-    } else if game.is_over {
+    if game.is_over {
       <Ending/>
+    } else if not performance.has_begun {
+      <Welcome/>
     } else {
       <p class="advice {game.guidance.tone.name}" role="status">{game.guidance.text}</p>
       <Keyboard choir={game.turn.choir}/>
@@ -23,10 +23,15 @@ view Welcome() {
     "Change one or two letters to make another word. Only the singers who change get to breathe, "
     "and a letter that's left behind can't be sung again until its echo fades."
   </p>
-  <button class="primary" autofocus on.click={performance.begin()}>"Begin singing"</button>
+  <button class="primary" autofocus on.click={performance.begin()}>
+    if game.song.turns.size > 1 { "Go on singing" } else { "Begin singing" }
+  </button>
 }
 
 view Ending() {
   <h2 role="status">"The song has ended"</h2>
-  <p>{advice.ending(game.turn.choir)}</p>
+  <p>{advice.ending(game.turn.choir)} " " {advice.summary(game.turn)}</p>
+  <div class="row">
+    <button on.click={performance.start_new_song()}>"Sing another"</button>
+  </div>
 }

@@ -1,0 +1,34 @@
+// How far the night has gone, and the player's score.
+import ../game
+import ../rules/night { Hour, words_an_hour }
+import ../rules/song { Turn }
+
+pub view Hours(turn: Turn) {
+  <section aria-label="The night">
+    <ol>
+      for hour in Hour.all {
+        <li class.past={Int(hour) < Int(turn.hour())} aria-current={hour == turn.hour()}>
+          <span class="title">{hour.title}</span>
+          <small>"{hour.echo_length}-turn echoes"</small>
+          <span class="track"><i style.width="{share_sung(hour, turn.new_words)}%"></i></span>
+        </li>
+      }
+    </ol>
+    <p>{outlook(turn)}</p>
+    <dl>
+      <div><dt>"Found"</dt><dd>"{game.score}"</dd></div>
+      <div><dt>"Best"</dt><dd>"{game.best}"</dd></div>
+    </dl>
+  </section>
+}
+
+// As a percentage. Dawn has no end, so it's complete as soon as it's reached.
+fn share_sung(hour: Hour, new_words: Int) -> Int {
+  if hour == :dawn and new_words >= hour.start() { return 100 }
+  (new_words - hour.start()).clamp(0, words_an_hour) * 100 / words_an_hour
+}
+
+fn outlook(turn: Turn) -> Text {
+  next = turn.hour().next() else return "Dawn has come. Sing on!"
+  "{(next.start() - turn.new_words).with_noun("new word", "new words")} until {next.title}"
+}

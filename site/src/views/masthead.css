@@ -1,0 +1,17 @@
+header { grid-area: masthead; display: flex; align-items: center; justify-content: space-between; }
+h1 { margin: 0; font: 1.15rem/1.05 var(--font-heading); white-space: nowrap; }
+h1 span { color: var(--gold); font-style: italic; }
+.tools { display: flex; gap: 2px; }
+.tools button { color: var(--ink); }
+
+h2 { outline: none; font: 1.6rem var(--font-heading); }
+dl { display: block; }
+dt { color: var(--gold); font: 1.15rem var(--font-heading); }
+dd { margin: 0.15rem 0 0.9rem; }
+
+@media (width >= 66rem) {
+  header { display: grid; justify-content: start; gap: 0.6rem; }
+  h1 { font-size: 2.7rem; }
+  h1 span { display: block; font-size: 1.6rem; }
+  .tools { margin-left: -0.5rem; }
+}

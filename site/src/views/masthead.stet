@@ -1,0 +1,72 @@
+// The title, and the buttons that are always there.
+import icons { Icon }
+import widgets/dialog
+import ../performance
+import ../rules/choir { full_breath }
+import ../rules/night { words_an_hour }
+import ../rules/words
+
+pub view Masthead() {
+  var shows_rules = false
+
+  <header>
+    <h1>"Breath " <span>"Under the Dome"</span></h1>
+    <div class="tools">
+      <button
+        class="ghost icon"
+        aria-label="Mute"
+        data-tip="Mute"
+        aria-pressed={performance.is_muted}
+        on.click={performance.toggle_mute()}
+      >
+        <Icon name={if performance.is_muted { icons.volume_x } else { icons.volume_2 }}/>
+      </button>
+      <button
+        class="ghost icon"
+        aria-label="How to play"
+        data-tip="How to play"
+        on.click={@shows_rules = true}
+      >
+        <Icon name={icons.circle_question_mark}/>
+      </button>
+      <button
+        class="ghost icon"
+        aria-label="New song"
+        data-tip="New song"
+        on.click={performance.start_new_song()}
+      >
+        <Icon name={icons.rotate_ccw}/>
+      </button>
+    </div>
+  </header>
+  if @shows_rules { <Rules on.close={@shows_rules = false}/> }
+}
+
+view Rules(on.close) {
+  <dialog.Dialog aria-label="The rules" on.close={on.close()}>
+    <h2 tabindex="-1" autofocus>"How to play"</h2>
+    <dl>
+      <dt>"Change one or two letters"</dt>
+      <dd>
+        "Type a new word and press Enter, or pick a singer and then a letter. The choir knows "
+        "{words.listed.size.with_commas()} words."
+      </dd>
+      <dt>"Let them breathe"</dt>
+      <dd>
+        "A singer who changes takes a full breath, which is {full_breath} units. Holding a letter "
+        "costs one unit a turn, and a singer who has none left must change."
+      </dd>
+      <dt>"Mind the echoes"</dt>
+      <dd>
+        "A letter that leaves the word echoes in the dome, and nobody can sing it until it fades. "
+        "Its small number counts the turns. Vowels are precious."
+      </dd>
+      <dt>"Sing until dawn"</dt>
+      <dd>
+        "Every {words_an_hour} new words bring the next hour, in which echoes last a turn longer. "
+        "The song ends only when no word can relieve the singers who are out of breath."
+      </dd>
+    </dl>
+    <button class="primary" on.click={on.close()}>"Back to the choir"</button>
+  </dialog.Dialog>
+}
