@@ -8,13 +8,13 @@
   color: var(--ink);
 }
 
-/* The wall fades into the dark behind the keys. */
+/* The stone fades into the dark behind the keys, and on a phone behind the title too. */
 .page::after {
   content: "";
   position: absolute;
   z-index: -1;
   inset: 0;
-  background: linear-gradient(transparent 52dvh, #0c0b16 86dvh);
+  background: linear-gradient(#0c0b16 2rem, transparent 10rem 52svh, #0c0b16 86svh);
 }
 
 main {
@@ -32,5 +32,6 @@ main {
     padding: 1.3rem;
   }
 
+  .page::after { background: linear-gradient(transparent 52%, #0c0b16 86%); }
   main { margin-block: -1rem; }
 }

@@ -1,3 +1,4 @@
+// The page's layout, and its keys.
 import widgets/dialog
 import widgets/tooltips
 import ./game
@@ -8,20 +9,22 @@ import ./views/dome { Dome }
 import ./views/hours { Hours }
 import ./views/masthead { Masthead }
 import ./views/panels { Panel }
+import ./views/sheet { Sheet }
 import ./views/singers { Singers }
 
 with Speaker = WebSpeaker {}
 
-live is_playing = performance.has_begun and not game.is_over
-
 fn press(event: KeyEvent) {
-  if event.ctrl or event.meta or event.alt or game.is_over { return }
+  if event.key == "Escape" and performance.is_replaying { return performance.stop_replay() }
+  if event.ctrl or event.meta or event.alt or not performance.takes_input { return }
   match event.key {
     // With no word to sing, Enter is left to the button that has the focus.
-    "Enter" if not game.draft.is_empty() or event.target_is_self => if not event.repeat {
+    "Enter" if not game.draft.is_empty() or event.target_is_self => if performance.is_singing
+        and not event.repeat {
       game.sing()
     }
     "Backspace" => game.erase()
+    "?" => game.take_hint()
     "Escape" => game.clear_draft()
     "ArrowLeft" => game.move_cursor(-1)
     "ArrowRight" => game.move_cursor(1)
@@ -33,19 +36,23 @@ fn press(event: KeyEvent) {
 }
 
 view Page() {
-  <div class="page dark {game.turn.hour().name}" on.keydown={press(event)}>
+  live choir = performance.turn.choir
+  live shows_draft = performance.is_singing and performance.takes_input
+
+  <div class="page dark {performance.turn.hour().name}" on.keydown={press(event)}>
     <Masthead/>
-    <Hours turn={game.turn}/>
+    <Hours turn={performance.turn}/>
     <main>
-      <Dome echoes={game.turn.choir.echoes()}/>
+      <Dome echoes={@choir.echoes()}/>
       <Singers
-        choir={game.turn.choir}
-        draft={if @is_playing { game.draft } else { none }}
-        is_singing={@is_playing}
+        choir={@choir}
+        draft={if @shows_draft { game.draft } else { none }}
+        is_singing={performance.is_singing}
         on.pick={game.select(value)}
       />
       <Panel/>
     </main>
+    <Sheet/>
     <dialog.ConfirmDialog/>
     <tooltips.Tooltips/>
   </div>

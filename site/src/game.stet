@@ -4,10 +4,11 @@ import storage
 import ./advice { Advice }
 import ./rules/choir { Singer }
 import ./rules/draft { Draft }
+import ./rules/hint
 import ./rules/song { Song }
 import ./rules/words { Letter, Word }
 
-data SavedGame { words: Text = "" }
+data SavedGame { words: Text = "", hinted: List<Text> = [] }
 SavedGame is Json
 
 live saved = storage.slot("dome.game", SavedGame {}, on.outside_change: clear_draft())
@@ -23,7 +24,7 @@ pub live turn = @song.latest()
 pub live is_over = @turn.choir.is_over()
 pub live must_hold = @turn.choir.must_hold()
 pub live guidance = @complaint else advice.for_draft(@turn, @draft)
-pub live score = @turn.new_words
+pub live score = @song.found(@saved.value.hinted)
 pub live best = max(@best_saved.value, @score)
 
 pub fn write(letter: Letter) {
@@ -51,17 +52,28 @@ pub fn sing() {
   word = if @must_hold { choir.word } else { @draft.over(choir.word) }
   clear_draft()
   var longer = copy @song
-  if longer.sing(word) { return save(longer) }
+  if longer.sing(word) { return save(longer, @saved.value.hinted) }
   @complaint = choir.refusal(word).map(refusal => advice.explain(choir, word, refusal))
+}
+
+// Puts a good word in the draft. It won't count as found, unless the player had already sung it.
+pub fn take_hint() {
+  word = hint.suggest(@song) else return
+  @complaint = none
+  @draft = Draft.of(word)
+  hinted = @saved.value.hinted
+  if not @song.has_sung(word) and not hinted.has(word.text()) {
+    save(@song, hinted + [word.text()])
+  }
 }
 
 pub fn start_over() {
   others = words.openings.filter(word => word != @song.turns[0].choir.word)
   clear_draft()
-  save(Song(others[Random.below(others.size)]))
+  save(Song(others[Random.below(others.size)]), [])
 }
 
-fn save(song: Song) {
-  @saved.set(SavedGame { words: song.text() })
+fn save(song: Song, hinted: [Text]) {
+  @saved.set(SavedGame { words: song.text(), hinted })
   if @score > @best_saved.value { @best_saved.set(@score) }
 }

@@ -94,3 +94,18 @@ test "the game can be played when the browser's storage is full" {
   enter_words(tab, "SONG-LONE")
   expect shown_word(tab) == "LONE" and found_and_best(tab) == ["2", "2"]
 }
+
+test "a hint offers a word without singing it, and that word doesn't count as found" {
+  tab = open_game()
+  enter_words(tab, "RING-KING-KINK")
+  tab.click("Hint")
+  tab.press("?")
+  expect shown_word(tab) == "KOOK" and shown_breaths(tab) == [2, 0, 0, 3]
+
+  // A page hushes the choir as it unloads, by when a fake speaker is out of reach. So this mutes it
+  // first, and speaker.tests reloads with the sound on.
+  tab.click("Mute")
+  tab.reload()
+  enter_words(tab, "KOOK-BOOT")
+  expect found_and_best(tab) == ["4", "4"] and tab.is_visible("3 new words until Compline")
+}

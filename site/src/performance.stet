@@ -1,46 +1,67 @@
-// What's being seen and heard just now.
+// What's being seen and heard just now, which is the latest turn unless the song is being replayed.
 import storage
 import widgets/dialog
 import ./game
 import ./music/score { Bar }
 import ./music/speaker { Speaker }
 
-// The choir is silent until the player has done something, as browsers insist.
-pub var has_begun = false
+// The choir is silent until the player has done something, as browsers insist, and again once the
+// last chord has died away.
+pub var is_singing = false
 var is_in_sight = true
+var playhead: Int? = none
 
 live muted = storage.slot("dome.muted", false)
 pub live is_muted = @muted.value
 
-pub live bars = score.compose(game.song)
+pub live song = game.song
+pub live bars = score.compose(@song)
+pub live is_replaying = @playhead is not none
+pub live takes_input = not @is_replaying and not game.is_over
 
-live heard: Bar? = if @has_begun and not @is_muted and @is_in_sight { @bars.last() } else { none }
+// Another tab may start a new song in the middle of a replay, which leaves the playhead too far on.
+pub live position = min(@playhead else @last_position, @last_position)
+live last_position = @song.turns.size - 1
+pub live turn = @song.turns[@position]
+
+// A replay is music to leave on, but a held chord shouldn't drone from a tab that's been left.
+live is_audible = @is_singing and not @is_muted and (@is_in_sight or @is_replaying)
+live heard: Bar? = if @is_audible { @bars[@position] } else { none }
 
 pub fn begin() {
-  @has_begun = true
+  @is_singing = true
   Speaker.wake()
 }
 
 pub fn toggle_mute() {
   @muted.set(not @is_muted)
-  if @has_begun { Speaker.wake() }
+  if @is_singing { Speaker.wake() }
+}
+
+pub fn replay_from(position: Int) {
+  @playhead = position
+  begin()
+}
+
+pub fn stop_replay() {
+  @playhead = none
+  if not @takes_input { @is_singing = false }
 }
 
 pub action start_new_song() {
   skip if running
 
   if game.song.turns.size > 1 and not game.is_over {
-    detail = "This one can still go on, and it won't be kept."
-    if not await dialog.confirm(
+    is_sure = await dialog.confirm(
       "Start a new song?",
-      detail: detail,
+      detail: "This one can still go on, and it won't be kept.",
       accept: "Start anew",
       decline: "Keep singing",
-    ) {
-      return
-    }
+    )
+    if not is_sure { return }
   }
 
+  @playhead = none
   game.start_over()
   begin()
 }
@@ -48,17 +69,30 @@ pub action start_new_song() {
 task keep_sounding {
   restart on @heard
 
-  bar = @heard else return Speaker.hush(0.4)
-  Speaker.play(bar)
-  if game.is_over {
-    await sleep(3s)
-    Speaker.hush(5.0)
-  }
+  if @heard is some(bar) { return Speaker.play(bar) }
+
+  // Muting is quick, and the end of a song is slow.
+  Speaker.hush(if @is_singing { 0.4 } else { score.closing_seconds })
+}
+
+task advance_replay {
+  run while @is_replaying
+  restart on @playhead
+
+  await sleep(score.bar_length)
+  @playhead = if @position < @last_position { @position + 1 } else { none }
+}
+
+task close_song {
+  run while @is_singing and not @is_replaying and not @takes_input
+
+  await sleep(score.bar_length)
+  @is_singing = false
 }
 
 task watch_visibility {
   loop {
-    await Window.wait_for(["visibilitychange"])
     @is_in_sight = Window.is_visible()
+    await Window.wait_for(["visibilitychange"])
   }
 }

@@ -6,6 +6,12 @@ import ../rules/song { Song, Turn }
 import ../rules/words { Letter }
 import ./harmony { Chord }
 
+// A game goes at the player's pace, and a replay at this one.
+pub const bar_length = 2400ms
+
+// How long the last chord takes to fade.
+pub const closing_seconds = 6.0
+
 pub data Note { singer: Singer, letter: Letter, pitch: Int, breath: Breath }
 
 // An echo is the note that its letter was last sung on.

@@ -7,6 +7,7 @@ test "the real synthesizer plays through a song without the browser objecting" w
   wait(1s)
   tab.hide()
   tab.show()
+  tab.reload()
   enter_words(tab, "STYE")
   wait(4s)
   expect shown_word(tab) == "STYE" and tab.browser_messages() == []

@@ -7,6 +7,12 @@ pub type Draft { letters: [Letter?; 4], pub readonly cursor: Singer }
 
 pub fn Draft.new() -> Draft { Draft { letters: [none; 4], cursor: :bass } }
 
+pub fn Draft.of(word: Word) -> Draft {
+  var draft = Draft()
+  for letter in word.letters { draft.write(letter) }
+  draft
+}
+
 pub fn Draft.letter(self, singer: Singer) -> Letter? { @letters[Int(singer)] }
 
 pub fn Draft.is_empty(self) -> Bool { @letters.all(letter => letter is none) }

@@ -8,6 +8,11 @@ pub data Turn { choir: Choir, new_words: Size }
 
 pub fn Turn.hour(self) -> Hour { night.hour_after(@new_words) }
 
+// For looking ahead to a word that's known to be allowed.
+pub fn Turn.choir_after(self, word: Word) -> Choir {
+  @choir.after(word, @hour().echo_length) else panic("that word isn't allowed")
+}
+
 pub type Song { pub readonly turns: List<Turn> }
   claim @turns.size > 0
   // Every turn of every song kept the rules, even if the song came from storage or from a link.
@@ -43,6 +48,12 @@ pub fn Song.sing(edit self, word: Word) -> Bool {
   new_words = if @has_sung(word) { before.new_words } else { before.new_words + 1 }
   @turns.push(Turn { choir: after, new_words })
   true
+}
+
+// The player's score. It counts each word once, and leaves out the opening and any that were hints.
+pub fn Song.found(self, hinted: [Text]) -> Size {
+  sung = Set.of(@turns.map(turn => turn.choir.word))
+  sung.count(word => word != @turns[0].choir.word and not hinted.has(word.text()))
 }
 
 // The words, as in "SING-SONG-LONG".

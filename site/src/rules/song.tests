@@ -23,6 +23,7 @@ test "the hour changes at every eighth new word, and its echoes last a turn long
 test "a word may be sung again, but doesn't move the night on" {
   song = song_of("MATE-TAME-MATE-META-MATE")
   expect song.turns.map(turn => turn.new_words) == [0, 1, 1, 2, 2]
+  expect song.found([]) == 2 and song.found(["META", "MOTE"]) == 1
 }
 
 test "when the echoes block every word, the choir holds and the game goes on" {

@@ -40,3 +40,8 @@ stop, .wall, .stars { transition: stop-color 4s, fill 4s, opacity 4s; }
 @keyframes rise { from { translate: 320px 440px; opacity: 0; } }
 @keyframes drift { 50% { translate: 5px -6px; } }
 @keyframes ripple { 0% { scale: 0.55; } 25% { opacity: 0.4; } 100% { scale: 1.2; opacity: 0; } }
+
+@media (width < 34rem) {
+  .echo { font-size: 50px; }
+  .turns { font-size: 22px; translate: 4px 2px; }
+}

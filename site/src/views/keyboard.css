@@ -26,15 +26,14 @@
   transition: background 0.4s, color 0.4s;
 }
 
-.key:hover { background: rgb(255 240 215 / 0.24); }
+.key:active { scale: 0.94; }
 .broad { flex-basis: 14%; font-size: 1rem; }
 
-.echoing,
-.echoing:hover {
+.echoing {
   background: transparent;
   box-shadow: none;
   border: 1px dashed rgb(165 200 255 / 0.4);
-  color: rgb(165 200 255 / 0.62);
+  color: rgb(165 200 255 / 0.72);
   font-weight: 400;
 }
 
@@ -46,10 +45,15 @@
   font: 0.68rem/1 var(--font-sans);
 }
 
-.sing { color: var(--gold); }
+.sing, .hint { color: var(--gold); }
+.hint { font: italic clamp(0.8rem, 3vw, 1rem) var(--font-heading); }
 
 .sing.ready {
   background: var(--gold);
   box-shadow: 0 0 20px rgb(240 195 110 / 0.5);
   color: #241705;
+}
+
+@media (hover: hover) {
+  .key:hover:not(.echoing, .ready) { background: rgb(255 240 215 / 0.24); }
 }

@@ -7,7 +7,17 @@ import ../rules/words { Letter }
 pub view Keyboard(choir: Choir) {
   <div class="keyboard" role="group" aria-label="Letters">
     <div><Keys letters="QWERTYUIOP" choir={choir}/></div>
-    <div><Keys letters="ASDFGHJKL" choir={choir}/></div>
+    <div>
+      <Keys letters="ASDFGHJKL" choir={choir}/>
+      <button
+        class="plain key hint"
+        data-tip="A hinted word doesn't count as found"
+        disabled={game.must_hold}
+        on.click={game.take_hint()}
+      >
+        "Hint"
+      </button>
+    </div>
     <div>
       <button class="plain key broad" aria-label="Erase" on.click={game.erase()}>
         <Icon name={icons.delete}/>

@@ -66,6 +66,11 @@ view Rules(on.close) {
         "Every {words_an_hour} new words bring the next hour, in which echoes last a turn longer. "
         "The song ends only when no word can relieve the singers who are out of breath."
       </dd>
+      <dt>"If you're stuck"</dt>
+      <dd>
+        "Press Hint or the ? key. Your score is the number of different words that you found "
+        "without one."
+      </dd>
     </dl>
     <button class="primary" on.click={on.close()}>"Back to the choir"</button>
   </dialog.Dialog>

@@ -6,9 +6,11 @@ import ./keyboard { Keyboard }
 
 pub view Panel() {
   <div class="panel">
-    if game.is_over {
+    if performance.is_replaying {
+      <Replay/>
+    } else if game.is_over {
       <Ending/>
-    } else if not performance.has_begun {
+    } else if not performance.is_singing {
       <Welcome/>
     } else {
       <p class="advice {game.guidance.tone.name}" role="status">{game.guidance.text}</p>
@@ -32,6 +34,15 @@ view Ending() {
   <h2 role="status">"The song has ended"</h2>
   <p>{advice.ending(game.turn.choir)} " " {advice.summary(game.turn)}</p>
   <div class="row">
+    <button class="primary" on.click={performance.replay_from(0)}>"Hear it from the start"</button>
     <button on.click={performance.start_new_song()}>"Sing another"</button>
   </div>
+}
+
+view Replay() {
+  <h2>"Listening back"</h2>
+  <p>
+    "Turn {performance.position} of {performance.song.turns.size - 1}, at {performance.turn.hour().title}"
+  </p>
+  <button autofocus on.click={performance.stop_replay()}>"Stop listening"</button>
 }

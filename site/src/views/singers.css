@@ -11,6 +11,7 @@
   --leaf: #f4ead5;
   --letter: #251a26;
   display: grid;
+  align-content: start;
   justify-items: center;
   gap: 3px;
   border-radius: 12px;
@@ -49,8 +50,8 @@
 
 .name {
   color: var(--voice);
-  font: 0.72rem var(--font-sans);
-  letter-spacing: 0.14em;
+  font: 0.7rem/1.5 var(--font-sans);
+  letter-spacing: 0.1em;
   text-transform: uppercase;
 }
 
