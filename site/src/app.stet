@@ -1,5 +1,6 @@
 // The page's layout, and its keys.
 import widgets/dialog
+import widgets/toasts
 import widgets/tooltips
 import ./game
 import ./music/speaker { Speaker, WebSpeaker }
@@ -54,6 +55,7 @@ view Page() {
     </main>
     <Sheet/>
     <dialog.ConfirmDialog/>
+    <toasts.ToastList/>
     <tooltips.Tooltips/>
   </div>
 }

@@ -2,6 +2,7 @@
 import icons { Icon }
 import ../music/score { Bar, Note }
 import ../performance
+import ../sharing
 
 // The style sheet gives every row and heading this height, in pixels.
 const row_height = 30
@@ -25,6 +26,15 @@ pub view Sheet() {
         on.click={performance.replay_from(0)}
       >
         <Icon name={icons.play}/>
+      </button>
+      <button
+        class="ghost icon"
+        aria-label="Download the music"
+        data-tip="Download the music"
+        aria-busy={sharing.download.running}
+        on.click={sharing.download()}
+      >
+        <Icon name={icons.download}/>
       </button>
     </header>
     <div id="bars">

@@ -1,0 +1,59 @@
+import math { tau }
+import test_tabs { becomes_true }
+import ../helpers { enter_words, open_game }
+import ./harmony
+
+// The mean of both channels for one second of a WAV file, from -1 to 1.
+fn second_of(file: [u8], start: F64) -> List<F64> {
+  first = 44 + 4 * (start * F64(sample_rate)).to_int_clamped(0, file.size)
+  List.filled_by(
+    sample_rate,
+    at => (sample(file, first + 4 * at) + sample(file, first + 4 * at + 2)) / 2.0,
+  )
+}
+
+fn sample(file: [u8], at: Int) -> F64 {
+  F64(i16.wrap(file.le16(at) else panic("the recording is too short"))) / 32768.0
+}
+
+fn loudness(samples: [F64]) -> F64 { (samples.sum(x => x * x) / F64(samples.size)).sqrt() }
+
+// How much of one pitch there is. It's measured in short stretches, so that vibrato doesn't hide
+// it.
+fn strength(samples: [F64], pitch: Int) -> F64 {
+  step = tau * harmony.frequency(pitch) / F64(sample_rate)
+  var total = 0.0
+  for stretch in samples.chunks(4000) {
+    var real = 0.0, imaginary = 0.0
+    for at, x in stretch {
+      real += x * (step * F64(at)).cos()
+      imaginary += x * (step * F64(at)).sin()
+    }
+
+    total += real.hypot(imaginary)
+  }
+
+  total / F64(samples.size)
+}
+
+test "the downloaded music has the score's notes at their times, and ends in silence"
+    with test_tabs {
+  set_time_limit(120s)
+  tab = open_game()
+  enter_words(tab, "LINE-LONE")
+  tab.click("Download the music")
+  expect becomes_true(60s, () => tab.downloads().size == 1)
+  file = tab.downloads()[0]
+  expect file.name == "SING to LONE.wav"
+
+  // There are three bars of 2.4 seconds, the last is held for one more, and then it fades for six.
+  expect (file.body.size - 44) / 4 / 3200 == 156
+  (sing, line, lone) =
+    (second_of(file.body, 1.3), second_of(file.body, 3.7), second_of(file.body, 8.0))
+  for chord in [sing, line, lone] { expect 0.05 < loudness(chord) < 0.35 }
+  expect loudness(second_of(file.body, 14.5)) < 0.002
+
+  // The bass falls to A2 in LINE, and the tenor rises to B3 in LONE.
+  expect strength(line, 45) > 3.0 * strength(sing, 45)
+  expect strength(lone, 59) > 3.0 * strength(line, 59)
+}
