@@ -1,4 +1,5 @@
 // The page's layout, and its keys.
+import site
 import widgets/dialog
 import widgets/toasts
 import widgets/tooltips
@@ -12,6 +13,8 @@ import ./views/masthead { Masthead }
 import ./views/panels { Panel }
 import ./views/sheet { Sheet }
 import ./views/singers { Singers }
+
+const config = site.Config { base: "./" }
 
 with Speaker = WebSpeaker {}
 
@@ -36,13 +39,19 @@ fn press(event: KeyEvent) {
   event.prevent_default()
 }
 
+task report_broken_link {
+  run while performance.is_link_broken
+
+  toasts.show("That link's song is damaged, so here is your own.", kind: :warning)
+}
+
 view Page() {
   live choir = performance.turn.choir
   live shows_draft = performance.is_singing and performance.takes_input
 
   <div class="page dark {performance.turn.hour().name}" on.keydown={press(event)}>
     <Masthead/>
-    <Hours turn={performance.turn}/>
+    <Hours turn={performance.turn} shows_score={not performance.is_guest}/>
     <main>
       <Dome echoes={@choir.echoes()}/>
       <Singers

@@ -1,9 +1,11 @@
 // What's being seen and heard just now, which is the latest turn unless the song is being replayed.
+import router
 import storage
 import widgets/dialog
 import ./game
 import ./music/score { Bar }
 import ./music/speaker { Speaker }
+import ./rules/song { Song }
 
 // The choir is silent until the player has done something, as browsers insist, and again once the
 // last chord has died away.
@@ -14,10 +16,16 @@ var playhead: Int? = none
 live muted = storage.slot("dome.muted", false)
 pub live is_muted = @muted.value
 
-pub live song = game.song
+// A song that came in a link can only be listened to, and leaves the player's own game as it was.
+live link = router.query("song")
+live linked_song = Song.read(@link else "")
+pub live is_guest = @linked_song is not none
+pub live is_link_broken = @link is not none and not @is_guest
+
+pub live song = @linked_song else game.song
 pub live bars = score.compose(@song)
 pub live is_replaying = @playhead is not none
-pub live takes_input = not @is_replaying and not game.is_over
+pub live takes_input = not @is_replaying and not @is_guest and not game.is_over
 
 // Another tab may start a new song in the middle of a replay, which leaves the playhead too far on.
 pub live position = min(@playhead else @last_position, @last_position)
@@ -48,22 +56,27 @@ pub fn stop_replay() {
   if not @takes_input { @is_singing = false }
 }
 
+pub fn return_to_game() {
+  if @link is not none { router.replace("?") }
+  @playhead = none
+  begin()
+}
+
 pub action start_new_song() {
   skip if running
 
   if game.song.turns.size > 1 and not game.is_over {
     is_sure = await dialog.confirm(
       "Start a new song?",
-      detail: "This one can still go on, and it won't be kept.",
+      detail: "Yours can still go on, and it won't be kept.",
       accept: "Start anew",
       decline: "Keep singing",
     )
     if not is_sure { return }
   }
 
-  @playhead = none
   game.start_over()
-  begin()
+  return_to_game()
 }
 
 task keep_sounding {

@@ -4,6 +4,17 @@ import widgets/toasts
 import ./music/recording
 import ./performance
 
+pub action copy_link() {
+  skip if running
+
+  link = "{window.location.origin}{window.location.pathname}?song={performance.song.text()}"
+  if await Clipboard.write(link) {
+    toasts.show("Copied a link that plays this song.", kind: :success)
+  } else {
+    toasts.show("This browser wouldn't copy the link.", kind: :error)
+  }
+}
+
 pub action download() {
   skip if running
 

@@ -3,7 +3,7 @@ import ../game
 import ../rules/night { Hour, words_an_hour }
 import ../rules/song { Turn }
 
-pub view Hours(turn: Turn) {
+pub view Hours(turn: Turn, shows_score: Bool) {
   <section aria-label="The night">
     <ol>
       for hour in Hour.all {
@@ -15,10 +15,12 @@ pub view Hours(turn: Turn) {
       }
     </ol>
     <p>{outlook(turn)}</p>
-    <dl>
-      <div><dt>"Found"</dt><dd>"{game.score}"</dd></div>
-      <div><dt>"Best"</dt><dd>"{game.best}"</dd></div>
-    </dl>
+    if shows_score {
+      <dl>
+        <div><dt>"Found"</dt><dd>"{game.score}"</dd></div>
+        <div><dt>"Best"</dt><dd>"{game.best}"</dd></div>
+      </dl>
+    }
   </section>
 }
 

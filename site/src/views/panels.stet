@@ -8,6 +8,8 @@ pub view Panel() {
   <div class="panel">
     if performance.is_replaying {
       <Replay/>
+    } else if performance.is_guest {
+      <Invitation/>
     } else if game.is_over {
       <Ending/>
     } else if not performance.is_singing {
@@ -39,8 +41,22 @@ view Ending() {
   </div>
 }
 
+view Invitation() {
+  live turns = performance.song.turns
+
+  <h2>"Someone sent you a song"</h2>
+  <p>
+    "It goes from {@turns[0].choir.word.text()} to {performance.turn.choir.word.text()} in "
+    "{(@turns.size - 1).with_noun("turn", "turns")}, a letter or two at a time."
+  </p>
+  <div class="row">
+    <button class="primary" autofocus on.click={performance.replay_from(0)}>"Listen"</button>
+    <button on.click={performance.return_to_game()}>"Sing your own"</button>
+  </div>
+}
+
 view Replay() {
-  <h2>"Listening back"</h2>
+  <h2>"Listening"</h2>
   <p>
     "Turn {performance.position} of {performance.song.turns.size - 1}, at {performance.turn.hour().title}"
   </p>

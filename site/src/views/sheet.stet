@@ -36,6 +36,14 @@ pub view Sheet() {
       >
         <Icon name={icons.download}/>
       </button>
+      <button
+        class="ghost icon"
+        aria-label="Copy a link to the song"
+        data-tip="Copy a link to the song"
+        on.click={sharing.copy_link()}
+      >
+        <Icon name={icons.link}/>
+      </button>
     </header>
     <div id="bars">
       for at, bar in performance.bars key at {
