@@ -57,3 +57,24 @@ test "the downloaded music has the score's notes at their times, and ends in sil
   expect strength(line, 45) > 3.0 * strength(sing, 45)
   expect strength(lone, 59) > 3.0 * strength(line, 59)
 }
+
+test "a splice fades one passage into the next" {
+  var track = List<F32>()
+  splice(edit track, [1.0, 1.0, 1.0], 2)
+  splice(edit track, [2.0, 2.0, 2.0], 2)
+  expect track.map(x => F64(x).to_fixed(2)) == ["1.00", "1.00", "2.12", "2.00"]
+}
+
+test "a longer recording keeps its time and its loudness across a join" with test_tabs {
+  set_time_limit(120s)
+  tab = open_game()
+  enter_words(tab, "LINE-LONE-LORE-LARK-DARK-DUSK-DUST-MOST-MELT-BELL")
+  tab.click("Download the music")
+  expect becomes_true(60s, () => tab.downloads().size == 1)
+  file = tab.downloads()[0].body
+  expect (file.size - 44) / 4 / 3200 == 348
+  for start in [23.0, 23.5, 24.0] { expect 0.05 < loudness(second_of(file, start)) < 0.35 }
+
+  // BELL begins the second passage, at 24 seconds, and there the bass rises to B2.
+  expect strength(second_of(file, 25.0), 47) > 3.0 * strength(second_of(file, 22.9), 47)
+}

@@ -22,7 +22,7 @@ pub fn Room.new(context: BaseAudioContext) -> Room {
   limiter = DynamicsCompressorNode(context, threshold: -12, knee: 10, ratio: 8, release: 0.4)
   input.connect(dry).connect(limiter)
   input.connect(reverb).connect(wet).connect(limiter)
-  limiter.connect(context.destination)
+  limiter.connect(GainNode(context, gain: 0.85)).connect(context.destination)
   Room { context, input, wet, noise: white_noise(context) }
 }
 
