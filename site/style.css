@@ -16,6 +16,8 @@
 
 body { background: #0c0b16; color: var(--ink); }
 
+dialog, .toast { background: #1a162c; color: var(--ink); }
+
 /* Each voice has one color, wherever it's drawn. */
 .bass { --voice: #8f9dff; }
 .tenor { --voice: #5fd0b5; }

@@ -3,7 +3,7 @@
   isolation: isolate;
   overflow: clip;
   display: grid;
-  grid-template: "masthead" 3rem "hours" 2rem "stage" max(100svh - 5rem, 30rem) "sheet" auto / minmax(0, 1fr);
+  grid-template: "masthead" 3rem "hours" 2rem "stage" minmax(calc(100svh - 5rem), auto) "sheet" auto / minmax(0, 1fr);
   padding-inline: 0.6rem;
   color: var(--ink);
 }

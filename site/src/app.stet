@@ -53,7 +53,7 @@ view Page() {
     <Masthead/>
     <Hours turn={performance.turn} shows_score={not performance.is_guest}/>
     <main>
-      <Dome echoes={@choir.echoes()}/>
+      <Dome echoes={@choir.echoes()} hour={performance.turn.hour()}/>
       <Singers
         choir={@choir}
         draft={if @shows_draft { game.draft } else { none }}

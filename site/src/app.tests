@@ -76,6 +76,7 @@ test "the page counts the words that fit, now and after the one that's typed" {
   expect shown_advice(tab) == "SONG fits, and leaves 93 words to go on with."
   enter_words(tab, "NG-LONE-BONE")
   expect shown_advice(tab) == "The Alto is out of breath and must change. 67 words would fit."
+  expect tab.texts(css(".exhausted .name")) == ["Alto"] and tab.is_visible("No breath")
 }
 
 test "Enter presses the button that has the focus, unless there's a word to sing" {
@@ -164,4 +165,20 @@ test "a choir that's blocked but has breath holds its chord" {
   expect shown_breaths(tab) == [0, 2, 2, 1] and shown_echoes(tab) == "K3 N3 O2 T2"
   enter_words(tab, "DEFY")
   expect shown_word(tab) == "DEFY"
+}
+
+test "the page fits each size of screen, with nothing on top of anything else" {
+  set_time_limit(120s)
+  tab = open_game()
+  enter_words(tab, "LINE-LONE-LORE")
+  for (width, height) in [(320, 568), (390, 760), (844, 390), (1060, 600), (1920, 1080)] {
+    tab.resize(width, height)
+    expect not tab.overflows_horizontally(css("html"))
+    boxes =
+      ["h1", "section", ".singers", ".keyboard", "aside"].map(part => tab.bounding_box(css(part)))
+    for at, box in boxes {
+      expect box.x >= 0.0 and box.x + box.width <= F64(width)
+      expect not boxes[..at].any(other => other.overlaps(box))
+    }
+  }
 }

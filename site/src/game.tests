@@ -1,4 +1,4 @@
-import test_tabs { BrowserTab, css, open_tab }
+import test_tabs { BrowserTab, css, open_tab, wait }
 import ./helpers {
   FakeSpeaker, heard_words, open_game, shown_breaths, shown_echoes, shown_word, enter_words,
   type_letters,
@@ -19,6 +19,9 @@ test "the night moves on with each new word, as far as dawn" {
   expect tab.is_visible("1 new word until Compline") and shown_hour(tab) == ["Vespers"]
   enter_words(tab, sung[8..11].join("-"))
   expect tab.is_visible("6 new words until Nocturn") and shown_hour(tab) == ["Compline"]
+  expect tab.texts(css(".herald")) == ["Compline. Echoes now last 4 turns."]
+  wait(6s)
+  expect tab.count(css(".herald")) == 0
   expect [1, 2, 3].map(row => tab.attribute(css("section li:nth-child({row}) i"), "style") else "")
     == ["width: 100%;", "width: 25%;", "width: 0%;"]
   enter_words(tab, sung[11..].join("-"))
@@ -59,6 +62,7 @@ test "a new song asks before it ends one in progress, and keeps the best score" 
 test "a song that has ended is replaced without a question" {
   tab = open_game()
   enter_words(tab, "RING-KING-WING")
+  expect tab.is_visible("Ended at Vespers")
   tab.click("Sing another")
   expect shown_breaths(tab) == [3, 3, 3, 3] and found_and_best(tab) == ["0", "3"]
 }

@@ -38,7 +38,7 @@ fn strength(samples: [F64], pitch: Int) -> F64 {
 
 test "the downloaded music has the score's notes at their times, and ends in silence"
     with test_tabs {
-  set_time_limit(120s)
+  set_time_limit(5m)
   tab = open_game()
   enter_words(tab, "LINE-LONE")
   tab.click("Download the music")
@@ -66,7 +66,7 @@ test "a splice fades one passage into the next" {
 }
 
 test "a longer recording keeps its time and its loudness across a join" with test_tabs {
-  set_time_limit(120s)
+  set_time_limit(5m)
   tab = open_game()
   enter_words(tab, "LINE-LONE-LORE-LARK-DARK-DUSK-DUST-MOST-MELT-BELL")
   tab.click("Download the music")

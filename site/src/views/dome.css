@@ -1,9 +1,8 @@
 .dome {
   position: relative;
   z-index: -1;
-  flex: 1;
+  flex: 1 0 11rem;
   width: 100%;
-  min-height: 11rem;
   pointer-events: none;
 }
 
@@ -37,6 +36,21 @@ stop, .wall, .stars { transition: stop-color 4s, fill 4s, opacity 4s; }
 .drift { animation: drift 7s ease-in-out infinite; }
 .ripple { fill: none; stroke: var(--echo); opacity: 0; animation: ripple 4s ease-out infinite; }
 
+/* Each hour is announced as it begins. */
+.herald {
+  position: relative;
+  width: fit-content;
+  margin: 0.3rem auto;
+  padding: 0.4rem 1.2rem;
+  border-radius: 2rem;
+  background: rgb(10 8 22 / 0.8);
+  font: italic 1.1rem var(--font-heading);
+  animation: herald 0.8s;
+}
+
+.herald b { color: var(--gold); font-weight: 400; }
+
+@keyframes herald { from { opacity: 0; } }
 @keyframes rise { from { translate: 320px 440px; opacity: 0; } }
 @keyframes drift { 50% { translate: 5px -6px; } }
 @keyframes ripple { 0% { scale: 0.55; } 25% { opacity: 0.4; } 100% { scale: 1.2; opacity: 0; } }

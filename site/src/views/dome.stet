@@ -1,8 +1,9 @@
 // The dome, with the sky in its oculus and the echoes beneath.
 import ../rules/choir { Echo }
+import ../rules/night { Hour }
 import ./vault
 
-pub view Dome(echoes: [Echo]) {
+pub view Dome(echoes: [Echo], hour: Hour) {
   <div class="dome">
     <svg
       class="masonry"
@@ -21,7 +22,8 @@ pub view Dome(echoes: [Echo]) {
       aria-label={describe(echoes)}
     >
       <radialGradient id="mist">
-        <stop offset="0" stop-color="#9cc4ff" stop-opacity="0.42"/>
+        <stop offset="0.3" stop-color="#20346e" stop-opacity="0.7"/>
+        <stop offset="0.72" stop-color="#6f9bea" stop-opacity="0.22"/>
         <stop offset="1" stop-color="#9cc4ff" stop-opacity="0"/>
       </radialGradient>
       for at, echo in echoes {
@@ -31,7 +33,23 @@ pub view Dome(echoes: [Echo]) {
         />
       }
     </svg>
+    <div role="status">
+      if hour != :vespers { <Herald key={hour.name} hour={hour}/> }
+    </div>
   </div>
+}
+
+view Herald(hour: Hour) {
+  var is_news = true
+
+  task fade {
+    await sleep(5s)
+    @is_news = false
+  }
+
+  if @is_news {
+    <p class="herald"><b>"{hour.title}."</b> " Echoes now last {hour.echo_length} turns."</p>
+  }
 }
 
 fn describe(echoes: [Echo]) -> Text {
@@ -46,7 +64,7 @@ view FloatingLetter(echo: Echo, is_second: Bool) {
   <g
     class="echo"
     style.translate="{@place.x}px {@place.y}px"
-    style.opacity={min(0.4 + 0.2 * F64(echo.turns_left), 1.0)}
+    style.opacity={min(0.55 + 0.15 * F64(echo.turns_left), 1.0)}
   >
     <g class="drift" style.animation-delay="{Int(echo.letter % 7) - 7}s">
       <circle r="40" fill="url(#mist)"/>

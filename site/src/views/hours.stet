@@ -31,6 +31,7 @@ fn share_sung(hour: Hour, new_words: Int) -> Int {
 }
 
 fn outlook(turn: Turn) -> Text {
+  if turn.choir.is_over() { return "Ended at {turn.hour().title}" }
   next = turn.hour().next() else return "Dawn has come. Sing on!"
   "{(next.start() - turn.new_words).with_noun("new word", "new words")} until {next.title}"
 }

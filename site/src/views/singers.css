@@ -21,10 +21,11 @@
 }
 
 .bass { --skin: #e2b08c; --hair: #c9c4c2; --lean: -12deg; }
-.tenor { --skin: #c58c62; --hair: #3d2a24; --lean: 10deg; }
-.alto { --skin: #96603f; --hair: #2e2030; --lean: -10deg; }
+.tenor { --skin: #c58c62; --hair: #6b4630; --lean: 10deg; }
+.alto { --skin: #96603f; --hair: #46304a; --lean: -10deg; }
 .soprano { --skin: #f3cdb0; --hair: #a8502f; --lean: 12deg; }
 
+.exhausted { --cover: #d8452f; --glow: rgb(255 90 60 / 0.8); --leaf: #f3cfc2; }
 .singer[aria-pressed="true"] { --cover: #ffc53d; --glow: rgb(255 205 100 / 0.9); }
 .changed { --leaf: #ffdf94; --letter: #8f2413; }
 .forbidden { --leaf: #26304f; --letter: var(--alarm); }

@@ -14,6 +14,7 @@ pub view Singers(choir: Choir, draft: Draft?, is_singing: Bool, on.pick: Singer)
       breath = choir.breath(singer)
       <button
         class="plain singer {singer.name}"
+        class.exhausted={breath == 0}
         class.changed={letter != held}
         class.forbidden={choir.is_echoing(letter)}
         style.--vigor={F64(breath) / F64(full_breath)}
