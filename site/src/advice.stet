@@ -37,10 +37,9 @@ fn prompt(choir: Choir) -> Advice {
   }
 }
 
-// Looks one turn ahead, so that the song never ends without a warning.
+// Looks one turn ahead, so that a word never ends the song without a warning.
 fn preview(turn: Turn, word: Word) -> Advice {
-  after =
-    turn.choir.after(word, turn.hour().echo_length) else panic("only a legal word is previewed")
+  after = turn.choir_after(word)
   if after.is_over() {
     return Advice { text: "{word.text()} would be the last word of the song.", tone: :urgent }
   }
@@ -54,7 +53,10 @@ pub fn explain(choir: Choir, word: Word, refusal: Refusal) -> Advice {
     :unchanged => "Give one or two singers a new letter first."
     :too_many_changes =>
       "{word.text()} changes {choir.word.distance(word)} letters, and only 2 may change at once."
-    :echoing(letter) => "{Char(letter)} is still echoing, for {choir.echo_turns(letter).with_noun("more turn", "more turns")}."
+    :echoing(letter) => {
+      turns = choir.echo_turns(letter).with_noun("more turn", "more turns")
+      "{Char(letter)} is still echoing, for {turns}."
+    }
     :unlisted => "{word.text()} isn't in the choir's word list."
     :exhausted(singer) =>
       "The {singer.title} has no breath left to hold the {Char(choir.letter(singer))}."
@@ -66,7 +68,8 @@ pub fn explain(choir: Choir, word: Word, refusal: Refusal) -> Advice {
 pub fn ending(choir: Choir) -> Text { "No word can relieve the {names(choir.exhausted())}." }
 
 pub fn summary(turn: Turn) -> Text {
-  "The choir sang {turn.new_words.with_noun("new word", "new words")}, and reached {turn.hour().title}."
+  sung = turn.new_words.with_noun("new word", "new words")
+  "The choir sang {sung}, and reached {turn.hour().title}."
 }
 
 // As in "Bass, Tenor and Alto".

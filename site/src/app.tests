@@ -89,11 +89,29 @@ test "Enter presses the button that has the focus, unless there's a word to sing
   expect shown_word(tab) == "RING" and shown_breaths(tab) == [3, 2, 2, 2]
 }
 
+test "holding Enter down sings once, and doesn't complain" {
+  tab = open_game()
+  type_letters(tab, "R")
+  tab.key_down("enter")
+  tab.key_repeat("enter")
+  expect heard_words() == "SING-RING"
+    and shown_advice(tab).starts_with("Change one or two letters.")
+}
+
 test "the dome shows just the letters that are refused, until they fade" {
   tab = open_game()
   expect shown_echoes(tab) == ""
   enter_words(tab, "SONG-LONE-BONE")
   expect shown_echoes(tab) == "G2 I1 L3 S2" and dark_keys(tab) == "G2 I1 L3 S2"
+  expect tab.name_of(css(`.dome [role="img"]`))
+    == "Echoing: G for 2 turns, I for 1 turn, L for 3 turns, S for 2 turns"
+  expect tab.is_visible("L, echoing for 3 turns")
+
+  // G and S were left on the same turn, so they float at one height, on opposite sides.
+  expect [1, 4]
+      .map(nth => tab.attribute(css(".echo:nth-of-type({nth})"), "style") else "")
+      .map(style => style.cut(';').0)
+    == ["translate: 442px 142px", "translate: 198px 142px"]
   for letter in "ABCDEFGHIJKLMNOPQRSTUVWXYZ".chars {
     type_letters(tab, "{letter}")
     expect shown_advice(tab).contains("still echoing") == "GILS".contains("{letter}")

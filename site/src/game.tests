@@ -26,6 +26,8 @@ test "the night moves on with each new word, as far as dawn" {
     == ["width: 100%;", "width: 25%;", "width: 0%;"]
   enter_words(tab, sung[11..].join("-"))
   expect tab.is_visible("Dawn has come. Sing on!") and found_and_best(tab) == ["40", "40"]
+  expect tab.attribute(css("section li:last-child i"), "style") == "width: 100%;"
+  expect tab.texts(css("section small")) == [3, 4, 5, 6, 7, 8].map(turns => "{turns}-turn echoes")
 }
 
 test "a word that's sung twice is counted once" {
@@ -112,4 +114,19 @@ test "a hint offers a word without singing it, and that word doesn't count as fo
   tab.reload()
   enter_words(tab, "KOOK-BOOT")
   expect found_and_best(tab) == ["4", "4"] and tab.is_visible("3 new words until Compline")
+}
+
+test "a hint of a word that the player had found doesn't take it away" {
+  tab = open_game()
+  enter_words(tab, "FINS-YENS-ZEDS-HEWS-HAWK-PACK-PARK-YANK")
+  tab.click("Hint")
+  expect shown_word(tab) == "YENS" and found_and_best(tab) == ["8", "8"]
+}
+
+test "a new song forgets the last one's hints" {
+  tab = open_game()
+  tab.click("Hint")
+  expect (tab.stored(:local, "dome.game") else "").contains(shown_word(tab))
+  tab.click("New song")
+  expect (tab.stored(:local, "dome.game") else "").contains(`"hinted":[]`)
 }

@@ -16,7 +16,7 @@ test "a replay shows and sounds every turn as it was, and then hands the game ba
   expect shown_word(tab) == "SONG"
     and shown_breaths(tab) == [2, 3, 2, 2]
     and shown_echoes(tab) == "I3"
-  expect tab.is_visible("Turn 1 of 2, at Vespers")
+  expect tab.is_visible("Turn 1 of 2, at Vespers") and tab.is_visible("7 new words until Compline")
   expect tab.texts(css(`.bar[aria-current="true"] .word`)) == ["SONG"]
   wait(5s)
   played = Speaker.play.calls.map(call => call.args.bar)
