@@ -1,5 +1,5 @@
 // The sentence under the choir, which says what to do next or why a word won't do.
-import ./rules/choir { Choir, Refusal, Singer }
+import ./rules/choir { Choir, Refusal, Singer, is_legal }
 import ./rules/draft { Draft }
 import ./rules/song { Turn }
 import ./rules/words { Word }
@@ -9,6 +9,17 @@ pub type Tone = calm | urgent | ready | refused
 pub data Advice { text: Text, tone: Tone }
 
 pub fn for_draft(turn: Turn, draft: Draft) -> Advice {
+  spec shown = draft.over(turn.choir.word)
+
+  // The page never objects to a word that Enter would sing, or approves of one that it wouldn't.
+  claim if result.tone == :refused { not turn.choir.allows(shown) }
+  claim if result.tone == :ready { turn.choir.allows(shown) }
+
+  // A new word is approved of unless it would end the song.
+  claim if is_legal(turn.choir, shown) {
+    result.tone == if turn.choir_after(shown).is_over() { :urgent } else { :ready }
+  }
+
   word = draft.over(turn.choir.word)
   refusal = turn.choir.refusal(word) else return preview(turn, word)
 

@@ -18,6 +18,10 @@ const config = site.Config { base: "./" }
 
 with Speaker = WebSpeaker {}
 
+// Nothing else on the page may change the saved game, so every turn goes through `game.offer`.
+claim never uses game.save except [game.offer, game.take_hint, game.start_over]
+claim never uses Storage.set except [game.save, performance.toggle_mute]
+
 fn press(event: KeyEvent) {
   if event.key == "Escape" and performance.is_replaying { return performance.stop_replay() }
   if event.ctrl or event.meta or event.alt or not performance.takes_input { return }

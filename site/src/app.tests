@@ -185,6 +185,27 @@ test "a choir that's blocked but has breath holds its chord" {
   expect shown_word(tab) == "DEFY"
 }
 
+test "a blocked choir doesn't hold its chord for a word that's refused" {
+  (word, reason) = each(
+    ("INKY", "N is still echoing, for 4 more turns."),
+    ("IFFX", "IFFX isn't in the choir's word list."),
+    ("X", "XFFY isn't in the choir's word list."),
+  )
+  tab = open_game()
+  enter_words(tab, "BINS-BASS-BALL-DOLL-DORM-DODO-UNDO-INTO-INKY-IFFY")
+  type_letters(tab, word)
+  expect tab.texts(css(".key.sing")) == ["Sing"] and tab.count(css(".key.ready")) == 0
+  if each(true, false) { tab.press("enter") } else { tab.click("Sing") }
+  expect shown_advice(tab) == reason
+  expect shown_breaths(tab) == [1, 3, 3, 2] and shown_echoes(tab) == "D1 K4 N4 O3 T3 U1"
+
+  // Typing the held word holds it, as an empty draft does.
+  type_letters(tab, "IFFY")
+  expect tab.texts(css(".key.ready")) == ["Hold"]
+  tab.press("enter")
+  expect shown_breaths(tab) == [0, 2, 2, 1]
+}
+
 test "the page fits each size of screen, with nothing on top of anything else" {
   set_time_limit(120s)
   tab = open_game()

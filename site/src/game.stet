@@ -23,6 +23,7 @@ pub live song = Song.read(@saved.value.words) else Song(words.openings[0])
 pub live turn = @song.latest()
 pub live is_over = @turn.choir.is_over()
 pub live must_hold = @turn.choir.must_hold()
+pub live would_hold = @must_hold and @draft.over(@turn.choir.word) == @turn.choir.word
 pub live guidance = @complaint else advice.for_draft(@turn, @draft)
 pub live score = @song.found(@saved.value.hinted)
 pub live best = max(@best_saved.value, @score)
@@ -48,12 +49,31 @@ pub fn clear_draft() {
 
 // Sings the draft. It's cleared even if it's refused, so that the next try can be typed at once.
 pub fn sing() {
-  choir = @turn.choir
-  word = if @must_hold { choir.word } else { @draft.over(choir.word) }
-  clear_draft()
-  var longer = copy @song
-  if longer.sing(word) { return save(longer, @saved.value.hinted) }
-  @complaint = choir.refusal(word).map(refusal => advice.explain(choir, word, refusal))
+  @complaint = offer(@song, @draft, @saved.value.hinted)
+  @draft = Draft()
+}
+
+// Saves the song with one more turn, or else says why not.
+fn offer(so_far: Song, offered: Draft, hinted: [Text]) -> Advice? {
+  spec shown = offered.over(so_far.latest().choir.word)
+  spec is_allowed = so_far.latest().choir.allows(shown)
+
+  // A turn is spent only on the word that the singers show, and a refused one costs nothing.
+  claim (result is none) == is_allowed
+  claim save.calls.size == if is_allowed { 1 } else { 0 }
+  claim before save(longer, _) {
+    longer.turns == so_far.turns + [longer.latest()] and longer.latest().choir.word == shown
+  }
+
+  choir = so_far.latest().choir
+  word = offered.over(choir.word)
+  var longer = copy so_far
+  if not longer.sing(word) {
+    return choir.refusal(word).map(refusal => advice.explain(choir, word, refusal))
+  }
+
+  save(longer, hinted)
+  none
 }
 
 // Puts a good word in the draft. It won't count as found, unless the player had already sung it.

@@ -77,10 +77,22 @@ pub spec fn is_legal(choir: Choir, next: Word) -> Bool {
   }
 }
 
+spec fn is_true_of(reason: Refusal, choir: Choir, next: Word) -> Bool {
+  match reason {
+    :unchanged => next == choir.word
+    :too_many_changes => choir.word.distance(next) > 2
+    :echoing(letter) => next.has(letter) and choir.is_echoing(letter)
+    :unlisted => not words.listed.has(next)
+    :exhausted(singer) =>
+      choir.breaths[Int(singer)] == 0 and next.letters[Int(singer)] == choir.letter(singer)
+  }
+}
+
 // Why the choir can't change to this word, or none if it can.
 pub fn Choir.refusal(self, next: Word) -> Refusal? {
   claim (result is none) == is_legal(self, next)
-  claim if result is some(:echoing(letter)) { next.has(letter) and @is_echoing(letter) }
+  claim if result is some(reason) { is_true_of(reason, self, next) }
+  claim if next == @word { result == :unchanged }
 
   changes = @word.distance(next)
   if changes == 0 { return :unchanged }

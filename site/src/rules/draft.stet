@@ -21,6 +21,8 @@ pub fn Draft.is_empty(self) -> Bool { @letters.all(letter => letter is none) }
 pub fn Draft.is_finished(self) -> Bool { @letter(:soprano) is not none }
 
 pub fn Draft.over(self, held: Word) -> Word {
+  claim every at in 0..4 { result.letters[at] == (@letters[at] else held.letters[at]) }
+
   var word = held
   for at, letter in @letters { word.letters[at] = letter else held.letters[at] }
   word

@@ -25,10 +25,10 @@ pub view Keyboard(choir: Choir) {
       <Keys letters="ZXCVBNM" choir={choir}/>
       <button
         class="plain key broad sing"
-        class.ready={game.guidance.tone == :ready or game.must_hold}
+        class.ready={game.guidance.tone == :ready or game.would_hold}
         on.click={game.sing()}
       >
-        if game.must_hold { "Hold" } else { "Sing" }
+        if game.would_hold { "Hold" } else { "Sing" }
       </button>
     </div>
   </div>
