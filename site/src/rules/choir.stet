@@ -59,6 +59,8 @@ pub fn Choir.echoes(self) -> List<Echo> {
     @is_echoing(letter) == result.any(echo => echo.letter == letter)
   }
 
+  claim every at in 1..result.size { result[at - 1].letter < result[at].letter }
+
   var echoes = List<Echo>()
   for letter in words.alphabet {
     if @is_echoing(letter) {

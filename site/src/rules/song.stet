@@ -1,7 +1,7 @@
 // A whole game, from its opening word to its latest. It's kept and shared as just its words.
 import ./choir { Choir }
 import ./night { Hour }
-import ./words { Word }
+import ./words { Letter, Word }
 
 // How things stand after a turn. `new_words` counts the different words since the opening one.
 pub data Turn { choir: Choir, new_words: Size }
@@ -14,11 +14,25 @@ pub fn Turn.choir_after(self, word: Word) -> Choir {
 }
 
 pub type Song { pub readonly turns: List<Turn> }
-  claim @turns.size > 0
+  claim @turns.size > 0 and is_opening(@turns[0])
   // Every turn of every song kept the rules, even if the song came from storage or from a link.
   claim every at in 1..@turns.size { is_fair(@turns[at - 1], @turns[at]) }
+  // A word moves the night on the first time that it's sung, and never again.
+  claim every at in 1..@turns.size {
+    @turns[at].new_words == @turns[at - 1].new_words + if is_first_time(@turns, at) { 1 } else { 0 }
+  }
 
-spec fn is_fair(before: Turn, after: Turn) -> Bool {
+spec fn is_opening(turn: Turn) -> Bool {
+  turn.new_words == 0
+    and (every at in 0..4 { turn.choir.breaths[at] == 3 })
+    and every letter: Letter { not turn.choir.is_echoing(letter) }
+}
+
+pub spec fn is_first_time(turns: [Turn], at: Int) -> Bool {
+  at < turns.size and every earlier in 0..at { turns[earlier].choir.word != turns[at].choir.word }
+}
+
+pub spec fn is_fair(before: Turn, after: Turn) -> Bool {
   before.choir.allows(after.choir.word)
     and choir.follows(before.choir, after.choir, before.hour().echo_length)
 }
@@ -52,8 +66,16 @@ pub fn Song.sing(edit self, word: Word) -> Bool {
 
 // The player's score. It counts each word once, and leaves out the opening and any that were hints.
 pub fn Song.found(self, hinted: [Text]) -> Size {
-  sung = Set.of(@turns.map(turn => turn.choir.word))
-  sung.count(word => word != @turns[0].choir.word and not hinted.has(word.text()))
+  claim result == range_list(1, @turns.size)
+    .count(at => is_first_time(@turns, at) and not hinted.has(@turns[at].choir.word.text()))
+
+  var found = 0
+  for at in 1..@turns.size {
+    is_new = @turns[at].new_words > @turns[at - 1].new_words
+    if is_new and not hinted.has(@turns[at].choir.word.text()) { found += 1 }
+  }
+
+  found
 }
 
 // The words, as in "SING-SONG-LONG".
