@@ -21,6 +21,7 @@ pub type Song { pub readonly turns: List<Turn> }
   claim every at in 1..@turns.size {
     @turns[at].new_words == @turns[at - 1].new_words + if is_first_time(@turns, at) { 1 } else { 0 }
   }
+  claim every at, turn in @turns { turn.new_words <= at }
 
 spec fn is_opening(turn: Turn) -> Bool {
   turn.new_words == 0
@@ -81,15 +82,52 @@ pub fn Song.found(self, hinted: [Text]) -> Size {
 // The words, as in "SING-SONG-LONG".
 pub fn Song.text(self) -> Text { @turns.map(turn => turn.choir.word.text()).join("-") }
 
+pub spec fn spells(parts: [[u8]], song: Song) -> Bool {
+  parts.size == song.turns.size
+    and every at in 0..parts.size { Word.read(parts[at]) == song.turns[at].choir.word }
+}
+
 // Sings the words again from the start. It gives none if any of them breaks a rule.
 pub fn Song.read(text: Str) -> Song? {
+  claim never panics
+  claim if result is some(song) { spells(text.parts('-'), song) }
+  claim every song: Song {
+    if spells(text.parts('-'), song) { result == song }
+  }
+
   parts = text.split('-').list()
   opening = try Word.read(try parts.first())
   if not opening.is_listed() { return none }
   var song = Song(opening)
-  for part in parts[1..] {
-    if not song.sing(try Word.read(part)) { return none }
+  for at in 1..parts.size {
+    invariant song.turns.size == at
+    invariant every sung in 0..at { Word.read(parts[sung]) == song.turns[sung].choir.word }
+    invariant every whole: Song {
+      if spells(text.parts('-'), whole) { song.turns == whole.turns[..at] }
+    }
+
+    if not song.sing(try Word.read(parts[at])) { return none }
   }
 
   song
+}
+
+// The game is kept as its text after every turn, so one that didn't read back would be lost.
+pub proof fn reads_back(song: Song) {
+  claim Song.read(song.text()) == song
+
+  texts = song.turns.map(turn => turn.choir.word.text())
+  prove every turn in song.turns {
+    Word.read(turn.choir.word.text()) == turn.choir.word and not turn.choir.word.text().has('-')
+  } by {
+    words.reads_back(turn.choir.word)
+  }
+
+  splits_back(texts)
+  prove spells(song.text().parts('-'), song)
+}
+
+proof fn splits_back(texts: [[u8]]) {
+  require texts.size > 0, every text in texts { not text.has('-') }
+  claim texts.join("-").parts('-') == texts
 }

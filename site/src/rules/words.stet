@@ -29,11 +29,19 @@ pub fn letter_text(letter: Letter) -> Text { "{Char(letter)}" }
 
 // Reads any four letters, in either case, whether or not they're listed.
 pub fn Word.read(text: [u8]) -> Word? {
+  claim if result is some(word) { word.letters == text.upper_ascii() }
+
   [a, b, c, d] = text.upper_ascii() else return none
   Word { letters: [try Letter.of(a), try Letter.of(b), try Letter.of(c), try Letter.of(d)] }
 }
 
 pub fn Word.text(self) -> Text { @letters.map(letter_text).join("") }
+
+pub proof fn reads_back(word: Word) {
+  claim word.text() == word.letters
+  claim Word.read(word.text()) == word
+  claim not word.text().has('-')
+}
 
 pub fn Word.is_listed(self) -> Bool { listed.has(self) }
 
