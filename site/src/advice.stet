@@ -11,6 +11,8 @@ pub data Advice { text: Text, tone: Tone }
 pub fn for_draft(turn: Turn, draft: Draft) -> Advice {
   spec shown = draft.over(turn.choir.word)
 
+  claim never panics
+
   // The page never objects to a word that Enter would sing, or approves of one that it wouldn't.
   claim if result.tone == :refused { not turn.choir.allows(shown) }
   claim if result.tone == :ready { turn.choir.allows(shown) }

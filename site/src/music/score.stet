@@ -19,12 +19,48 @@ pub data EchoNote { note: Note, turns_left: Int }
 
 pub data Bar { notes: List<Note>, echoes: List<EchoNote>, hour: Hour }
 
+// The bar has the turn's letters, breaths and hour, and just its echoes.
+spec fn is_setting_of(bar: Bar, turn: Turn) -> Bool {
+  bar.hour == turn.hour()
+    and bar.notes.size == 4
+    and (every at, note in bar.notes {
+      Int(note.singer) == at
+        and note.letter == turn.choir.word.letters[at]
+        and note.breath == turn.choir.breaths[at]
+    })
+    and bar.echoes.size == turn.choir.echoes().size
+    and every at, echo in turn.choir.echoes() {
+      bar.echoes[at].note.letter == echo.letter and bar.echoes[at].turns_left == echo.turns_left
+    }
+}
+
+// A held letter keeps its pitch, and a new letter gets a new one.
+spec fn leads_on(before: Bar, after: Bar) -> Bool {
+  every at in 0..4 {
+    (after.notes[at].pitch == before.notes[at].pitch)
+      == (after.notes[at].letter == before.notes[at].letter)
+  }
+}
+
 pub fn compose(song: Song) -> List<Bar> {
   claim result.size == song.turns.size
+  claim every at, bar in result { is_setting_of(bar, song.turns[at]) }
+  claim every at in 1..result.size { leads_on(result[at - 1], result[at]) }
 
   var bars = List<Bar>(), last_notes = Map<Letter, Note>()
   var chord = harmony.opening_chord, word = song.turns[0].choir.word
-  for turn in song.turns {
+  for at, turn in song.turns {
+    invariant bars.size == at
+    invariant every letter, note in last_notes { note.letter == letter }
+    invariant every done, bar in bars { is_setting_of(bar, song.turns[done]) }
+    invariant every done in 1..at { leads_on(bars[done - 1], bars[done]) }
+    invariant if at > 0 {
+      every voice in 0..4 {
+        bars[at - 1].notes[voice].pitch == chord[voice]
+          and bars[at - 1].notes[voice].letter == word.letters[voice]
+      }
+    }
+
     chord = harmony.next_chord(chord, word, turn.choir.word, turn.hour())
     word = turn.choir.word
     notes = notes_of(turn, chord)
@@ -41,6 +77,14 @@ pub fn compose(song: Song) -> List<Bar> {
 }
 
 fn notes_of(turn: Turn, chord: Chord) -> List<Note> {
+  claim result.size == 4
+  claim every at, note in result {
+    Int(note.singer) == at
+      and note.pitch == chord[at]
+      and note.letter == turn.choir.word.letters[at]
+      and note.breath == turn.choir.breaths[at]
+  }
+
   Singer.all.map(singer => Note {
     singer,
     letter: turn.choir.letter(singer),

@@ -6,6 +6,7 @@ import ./words { Word }
 
 pub fn suggest(song: Song) -> Word? {
   spec choir = song.latest().choir
+  claim never panics
   claim if result is some(word) {
     is_legal(choir, word)
   } else {
