@@ -1,6 +1,7 @@
 import math { tau }
-import test_tabs { becomes_true }
+import test_tabs { becomes_true, open_tab }
 import ../helpers { enter_words, open_game }
+import ../rules/song { dead_end }
 import ./harmony
 
 // The mean of both channels for one second of a WAV file, from -1 to 1.
@@ -19,15 +20,16 @@ fn sample(file: [u8], at: Int) -> F64 {
 fn loudness(samples: [F64]) -> F64 { (samples.sum(x => x * x) / F64(samples.size)).sqrt() }
 
 // How much of one pitch there is. It's measured in short stretches, so that vibrato doesn't hide
-// it.
+// it, and each is faded in and out, so that a loud note isn't heard at other pitches.
 fn strength(samples: [F64], pitch: Int) -> F64 {
   step = tau * harmony.frequency(pitch) / F64(sample_rate)
   var total = 0.0
   for stretch in samples.chunks(4000) {
     var real = 0.0, imaginary = 0.0
     for at, x in stretch {
-      real += x * (step * F64(at)).cos()
-      imaginary += x * (step * F64(at)).sin()
+      faded = x * (1.0 - (tau * F64(at) / F64(stretch.size)).cos())
+      real += faded * (step * F64(at)).cos()
+      imaginary += faded * (step * F64(at)).sin()
     }
 
     total += real.hypot(imaginary)
@@ -77,4 +79,60 @@ test "a longer recording keeps its time and its loudness across a join" with tes
 
   // BELL begins the second passage, at 24 seconds, and there the bass rises to B2.
   expect strength(second_of(file, 25.0), 47) > 3.0 * strength(second_of(file, 22.9), 47)
+}
+
+fn download_of(words: Str) -> List<u8> {
+  tab = open_tab("/?song={words}")
+  tab.click("Download the music")
+  expect becomes_true(60s, () => tab.downloads().size == 1)
+  tab.downloads()[0].body
+}
+
+fn quarter_second_of(file: [u8], start: F64) -> List<F64> {
+  second_of(file, start)[..sample_rate / 4]
+}
+
+// No voice has a harmonic as high as these pitches, so all that's there as a bar begins is breath.
+fn breath_in(file: [u8], bar: Int) -> F64 {
+  samples = quarter_second_of(file, 2.4 * F64(bar))
+  [113, 114, 115, 116, 117, 118].sum(pitch => strength(samples, pitch))
+}
+
+// How many singers are heard to breathe, in a song whose first turn changes two letters. The
+// opening chord is no yardstick, since it measures less for each singer than any later bar does.
+fn breaths_heard(file: [u8], bar: Int) -> Int {
+  expect breath_in(file, 1) > 0.0001
+  (2.0 * breath_in(file, bar) / breath_in(file, 1)).round().to_int_clamped(0, 99)
+}
+
+test "only the singers who change are heard to breathe" with test_tabs {
+  set_time_limit(5m)
+  file = download_of("SING-LINE-LONE-LORE-LARK")
+  expect [2, 3, 4].map(bar => breaths_heard(file, bar)) == [1, 1, 2]
+}
+
+test "a held chord goes on sounding, with no breath and no gap" with test_tabs {
+  set_time_limit(5m)
+  file = download_of("{dead_end}-IFFY")
+
+  // The held bar is the eleventh after the opening, and begins at 26.4 seconds.
+  expect breaths_heard(file, 10) == 2 and breaths_heard(file, 11) == 0
+  before = loudness(quarter_second_of(file, 26.15))
+  expect before > 0.05
+  for start in [26.4, 26.65, 26.9, 27.15] {
+    expect loudness(quarter_second_of(file, start)) > before * 2.0 / 3.0
+  }
+}
+
+test "an echo rings an octave above its note, more faintly each turn, until it has faded"
+    with test_tabs {
+  set_time_limit(5m)
+  file = download_of("SING-LINE-LONE-LORE-LARK")
+
+  // LINE leaves the bass's S on D3 and the soprano's G on D5, and nobody sings a D after that.
+  // Each time is when that echo's turn to ring comes, in the next four bars or the next two.
+  s = [3.7, 6.5, 9.3, 11.0].map(start => strength(second_of(file, start), 62))
+  g = [3.3, 6.1].map(start => strength(second_of(file, start), 86))
+  expect 0.02 > s[0] > s[1] > s[2] > 0.001 and s[3] < 0.0005
+  expect 0.02 > g[0] > g[1] > 0.003
 }

@@ -18,15 +18,13 @@ pub data Note { singer: Singer, letter: Letter, pitch: Int, breath: Breath }
 pub data EchoNote { note: Note, turns_left: Int }
 
 pub data Bar { notes: List<Note>, echoes: List<EchoNote>, hour: Hour }
+  where notes.size == 4 and every at in 0..4 { Int(notes[at].singer) == at }
 
 // The bar has the turn's letters, breaths and hour, and just its echoes.
 spec fn is_setting_of(bar: Bar, turn: Turn) -> Bool {
   bar.hour == turn.hour()
-    and bar.notes.size == 4
     and (every at, note in bar.notes {
-      Int(note.singer) == at
-        and note.letter == turn.choir.word.letters[at]
-        and note.breath == turn.choir.breaths[at]
+      note.letter == turn.choir.word.letters[at] and note.breath == turn.choir.breaths[at]
     })
     and bar.echoes.size == turn.choir.echoes().size
     and every at, echo in turn.choir.echoes() {

@@ -88,10 +88,38 @@ pub fn Synth.new(context: BaseAudioContext) -> Synth {
   Synth { room: Room(context), voices: [none; 4] }
 }
 
+spec fn is_sounding(voice: Voice?, note: Note) -> Bool {
+  voice is some(sounding)
+    and sounding.note.letter == note.letter
+    and sounding.note.pitch == note.pitch
+}
+
 // Moves to this bar from whatever was sounding. A singer whose note is the same goes on unbroken.
 pub fn Synth.play(edit self, bar: Bar, time: F64) {
+  spec were_singing = old @voices
+  spec new_notes = range_list(0, 4).count(at => not is_sounding(were_singing[at], bar.notes[at]))
+  claim every at, note in bar.notes { is_sounding(@voices[at], note) }
+
+  // Only the singers who change take a breath, and nobody else's note is stopped or begun again.
+  claim before breathe_and_start(_, note, _) {
+    not is_sounding(were_singing[Int(note.singer)], note)
+  }
+
+  claim breathe_and_start.calls.size == new_notes
+  claim before Voice.stop(voice, _, _) {
+    any at in 0..4 {
+      identical(were_singing[at], some(voice)) and not is_sounding(were_singing[at], bar.notes[at])
+    }
+  }
+
+  claim never uses Voice.start except [breathe_and_start]
+  claim never uses Room.whisper except [breathe_and_start]
+
   @room.set_hour(bar.hour, time)
-  for note in bar.notes {
+  for at, note in bar.notes {
+    invariant every done in 0..at { is_sounding(@voices[done], bar.notes[done]) }
+    invariant every later in at..4 { identical(@voices[later], were_singing[later]) }
+
     edit voice = @voices[Int(note.singer)]
     if voice?.note.letter != note.letter or voice?.note.pitch != note.pitch {
       if voice is some(last) { last.stop(time, 0.7) }
