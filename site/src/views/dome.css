@@ -32,7 +32,7 @@ stop, .wall, .stars { transition: stop-color 4s, fill 4s, opacity 4s; }
   animation: rise 1.5s ease-out;
 }
 
-.turns { fill: var(--echo); font: 600 16px var(--font-sans); }
+.turns { font: 600 16px var(--font-sans); }
 .drift { animation: drift 7s ease-in-out infinite; }
 .ripple { fill: none; stroke: var(--echo); opacity: 0; animation: ripple 4s ease-out infinite; }
 
