@@ -8,6 +8,7 @@ test "a copied link plays the song for someone else" {
   tab = open_game()
   enter_words(tab, "SONG-LONE")
   tab.click("Copy a link to the song")
+  expect tab.is_visible("Copied a link that plays this song.")
   (_, query) = (tab.copied() else "").cut('?')
   expect query == "song=SING-SONG-LONE"
 

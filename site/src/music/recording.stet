@@ -40,7 +40,8 @@ fn render(bars: [Bar], is_last: Bool = false) -> AudioBuffer {
     F64(bars.size * bar_frames + overlap_frames)
   }
 
-  context = OfflineAudioContext(2, frames, sample_rate)
+  // Without the `catch`, a browser that can't make one would be a panic, and not a failure.
+  context = OfflineAudioContext(2, frames, sample_rate) catch problem { fail problem }
   var synth = Synth(context)
   for at, bar in bars { synth.play(bar, seconds_of(at)) }
   synth.hush(close, score.closing_seconds)

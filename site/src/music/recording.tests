@@ -1,8 +1,19 @@
 import math { tau }
-import test_tabs { becomes_true, open_tab }
+import test_tabs { BrowserTab, TestFile, open_tab, wait }
 import ../helpers { enter_words, open_game }
 import ../rules/song { dead_end }
 import ./harmony
+
+const cut_short = "The recording has the first ten minutes."
+
+// The browser renders in real time, and on a busy machine the page's simulated clock outruns it. So
+// this waits for as long as the test's own time limit allows, and not for a time on that clock.
+fn download(tab: BrowserTab) -> TestFile {
+  tab.click("Download the music")
+  while tab.attribute("Download the music", "aria-busy") == "true" { wait(1ms) }
+  expect tab.downloads().size == 1
+  tab.downloads()[0]
+}
 
 // The mean of both channels for one second of a WAV file, from -1 to 1.
 fn second_of(file: [u8], start: F64) -> List<F64> {
@@ -43,10 +54,8 @@ test "the downloaded music has the score's notes at their times, and ends in sil
   set_time_limit(5m)
   tab = open_game()
   enter_words(tab, "LINE-LONE")
-  tab.click("Download the music")
-  expect becomes_true(60s, () => tab.downloads().size == 1)
-  file = tab.downloads()[0]
-  expect file.name == "SING to LONE.wav"
+  file = download(tab)
+  expect file.name == "SING to LONE.wav" and not tab.is_visible(cut_short)
 
   // There are three bars of 2.4 seconds, the last is held for one more, and then it fades for six.
   expect (file.body.size - 44) / 4 / 3200 == 156
@@ -71,9 +80,7 @@ test "a longer recording keeps its time and its loudness across a join" with tes
   set_time_limit(5m)
   tab = open_game()
   enter_words(tab, "LINE-LONE-LORE-LARK-DARK-DUSK-DUST-MOST-MELT-BELL")
-  tab.click("Download the music")
-  expect becomes_true(60s, () => tab.downloads().size == 1)
-  file = tab.downloads()[0].body
+  file = download(tab).body
   expect (file.size - 44) / 4 / 3200 == 348
   for start in [23.0, 23.5, 24.0] { expect 0.05 < loudness(second_of(file, start)) < 0.35 }
 
@@ -81,12 +88,7 @@ test "a longer recording keeps its time and its loudness across a join" with tes
   expect strength(second_of(file, 25.0), 47) > 3.0 * strength(second_of(file, 22.9), 47)
 }
 
-fn download_of(words: Str) -> List<u8> {
-  tab = open_tab("/?song={words}")
-  tab.click("Download the music")
-  expect becomes_true(60s, () => tab.downloads().size == 1)
-  tab.downloads()[0].body
-}
+fn download_of(words: Str) -> List<u8> { download(open_tab("/?song={words}")).body }
 
 fn quarter_second_of(file: [u8], start: F64) -> List<F64> {
   second_of(file, start)[..sample_rate / 4]
@@ -135,4 +137,18 @@ test "an echo rings an octave above its note, more faintly each turn, until it h
   g = [3.3, 6.1].map(start => strength(second_of(file, start), 86))
   expect 0.02 > s[0] > s[1] > s[2] > 0.001 and s[3] < 0.0005
   expect 0.02 > g[0] > g[1] > 0.003
+}
+
+test "a song of more than ten minutes is cut there, and the page says so" with test_tabs {
+  set_time_limit(10m)
+
+  // These words leave no echoes, so they can go round for ever. This is 261 bars.
+  tab = open_tab("/?song=MATE{"-META-MATE-TAME-MATE".repeat(65)}")
+  file = download(tab).body
+  expect tab.is_visible(cut_short)
+
+  // After 600 seconds the last chord is held for 2.4 more, and then fades for six.
+  expect (file.size - 44) / 4 / 3200 == 6084
+  expect 0.05 < loudness(second_of(file, 599.0)) < 0.35
+  expect loudness(second_of(file, 607.3)) < 0.002
 }
