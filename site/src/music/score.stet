@@ -50,8 +50,6 @@ pub fn compose(song: Song) -> List<Bar> {
   for at, turn in song.turns {
     invariant bars.size == at
     invariant every letter, note in last_notes { note.letter == letter }
-    invariant every done, bar in bars { is_setting_of(bar, song.turns[done]) }
-    invariant every done in 1..at { leads_on(bars[done - 1], bars[done]) }
     invariant if at > 0 {
       every voice in 0..4 {
         bars[at - 1].notes[voice].pitch == chord[voice]

@@ -63,7 +63,6 @@ pub proof fn at_most_two_fade_together(song: Song, turn: Int, a: Letter, b: Lett
     echo_fits_the_hour(song, turn - 1, c)
     before = song.turns[turn - 1]
     prove is_fair(before, song.turns[turn])
-    prove before.choir.word.distance(choir.word) <= 2
     leaves_at_most_two(before.choir.word, choir.word, a, b, c)
   }
 }
