@@ -1,10 +1,10 @@
 import test_tabs { BrowserTab, css, open_tab, wait }
 import ./helpers {
-  FakeSpeaker, heard_words, open_game, shown_breaths, shown_echoes, shown_word, enter_words,
-  type_letters,
+  FakeSpeaker, dark_keys, heard_words, open_game, shown_breaths, shown_echoes, shown_word,
+  enter_words, type_letters,
 }
 import ./music/speaker { Speaker }
-import ./rules/song { whole_night }
+import ./rules/song { dead_end, model_breath, model_echo, whole_night }
 
 with test_tabs, Speaker = FakeSpeaker {}
 
@@ -129,4 +129,75 @@ test "a new song forgets the last one's hints" {
   expect (tab.stored(:local, "dome.game") else "").contains(shown_word(tab))
   tab.click("New song")
   expect (tab.stored(:local, "dome.game") else "").contains(`"hinted":[]`)
+}
+
+// What the rules say of a song, from its words alone. It shares only the word list with the page.
+data Model { sung: List<Text>, breaths: List<Int>, echoes: List<Int> }
+
+fn Model.new(sung: [Text]) -> Model {
+  breaths = List.filled_by(4, at => model_breath(sung, at))
+  Model { sung, breaths, echoes: words.alphabet.map(letter => model_echo(sung, letter)) }
+}
+
+fn Model.word(self) -> Text { @sung[@sung.size - 1] }
+
+fn Model.neighbors(self) -> List<Text> {
+  held = @word()
+  words.listed
+    .filter(word => [0, 1, 2, 3].count(at => word.letters[at] != held[at]) is 1 | 2)
+    .map(word => word.text())
+}
+
+fn Model.moves(self) -> List<Text> {
+  held = @word()
+  moves = @neighbors().filter(word => [0, 1, 2, 3].all(at => {
+    @echoes[word[at] - 'A'] == 0 and (@breaths[at] > 0 or word[at] != held[at])
+  }))
+
+  if moves.is_empty() and not @breaths.has(0) { [held] } else { moves }
+}
+
+fn Model.echo_list(self) -> Text {
+  words.alphabet
+    .filter(letter => @echoes[letter - 'A'] > 0)
+    .map(letter => "{Char(letter)}{@echoes[letter - 'A']}")
+    .join(" ")
+}
+
+// A neighbor is a listed word within two letters, which may have an echo in it or leave someone
+// breathless.
+type Attempt = legal(u8) | neighbor(u8) | first_letter(Letter) | nothing
+
+test "whatever is typed, the page takes just the turns that a plain model allows" (
+  is_blocked: Bool,
+  attempts: [Attempt; 10],
+) {
+  set_time_limit(5m)
+  start = if is_blocked { dead_end } else { "SING" }
+  tab = open_tab("/")
+  tab.store(:local, "dome.game", "\{\"words\":\"{start}\"}")
+  tab.press("escape")
+  var model = Model(start.split('-').list().map(word => "{word}"))
+  for attempt in attempts {
+    moves = model.moves()
+    expect tab.is_visible("The song has ended") == moves.is_empty()
+    if moves.is_empty() { break }
+    expect dark_keys(tab) == model.echo_list()
+
+    neighbors = model.neighbors()
+    typed: Text = match attempt {
+      :legal(pick) => moves[pick % moves.size]
+      :neighbor(pick) => neighbors[pick % neighbors.size]
+      :first_letter(letter) => "{Char(letter)}"
+      :nothing => ""
+    }
+
+    enter_words(tab, typed)
+    offered = typed + model.word()[typed.size..]
+    if moves.has(offered) { model = Model(model.sung + [offered]) }
+    expect shown_word(tab) == model.word() and shown_breaths(tab) == model.breaths
+    expect shown_echoes(tab) == model.echo_list()
+    expect tab.texts(css(".bar .word")) == model.sung
+    expect found_and_best(tab)[0] == "{Set.of(model.sung).size - 1}"
+  }
 }

@@ -43,7 +43,7 @@ test "text that isn't a fair song can't be read" {
 }
 
 // The model below works everything out from the words alone, and keeps no counters.
-fn model_breath(sung: [Text], at: Int) -> Int {
+pub fn model_breath(sung: [Text], at: Int) -> Int {
   var held = 0
   while held + 1 < sung.size and sung[sung.size - held - 2][at] == sung[sung.size - 1][at] {
     held += 1
@@ -52,7 +52,7 @@ fn model_breath(sung: [Text], at: Int) -> Int {
   3 - held
 }
 
-fn model_echo(sung: [Text], letter: u8) -> Int {
+pub fn model_echo(sung: [Text], letter: u8) -> Int {
   last_heard = sung.find_last_where(text => text.has(letter)) else return 0
   if last_heard == sung.size - 1 { return 0 }
   new_words = Set.of(sung[..last_heard + 1]).size - 1
