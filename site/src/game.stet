@@ -61,8 +61,10 @@ fn offer(so_far: Song, offered: Draft, hinted: [Text]) -> Advice? {
   // A turn is spent only on the word that the singers show, and a refused one costs nothing.
   claim (result is none) == is_allowed
   claim save.calls.size == if is_allowed { 1 } else { 0 }
-  claim before save(longer, _) {
-    longer.turns == so_far.turns + [longer.latest()] and longer.latest().choir.word == shown
+  claim before save(longer, kept) {
+    longer.turns == so_far.turns + [longer.latest()]
+      and longer.latest().choir.word == shown
+      and kept == hinted
   }
 
   choir = so_far.latest().choir

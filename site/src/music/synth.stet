@@ -118,6 +118,8 @@ pub fn Synth.play(edit self, bar: Bar, time: F64) {
   @room.set_hour(bar.hour, time)
   for at, note in bar.notes {
     invariant every done in 0..at { is_sounding(@voices[done], bar.notes[done]) }
+    invariant breathe_and_start.calls.size
+      == range_list(0, at).count(done => not is_sounding(were_singing[done], bar.notes[done]))
 
     // The singers who are still to come are as they were.
     invariant every later in at..4 { identical(@voices[later], were_singing[later]) }

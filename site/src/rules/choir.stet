@@ -46,7 +46,11 @@ pub fn Choir.letter(self, singer: Singer) -> Letter { @word.letters[Int(singer)]
 
 pub fn Choir.breath(self, singer: Singer) -> Breath { @breaths[Int(singer)] }
 
-pub fn Choir.exhausted(self) -> List<Singer> { Singer.all.filter(singer => @breath(singer) == 0) }
+pub fn Choir.exhausted(self) -> List<Singer> {
+  claim every singer: Singer { result.has(singer) == (@breaths[Int(singer)] == 0) }
+
+  Singer.all.filter(singer => @breath(singer) == 0)
+}
 
 pub fn Choir.echo_turns(self, letter: Letter) -> Int { @lingering[letter - 'A'] }
 
