@@ -6,6 +6,7 @@ while the letters that you left behind echo in the dome. All of the sound is syn
 
     stet run --watch    # serves it at http://127.0.0.1:8080
     stet test           # the tests of sound and layout need Chromium
+    stet test --scripts # also plays the built site, and needs Python 3.10 or later
     stet prove
     stet release        # writes the site to site/dist, which works from any folder
 
@@ -33,7 +34,7 @@ The brief left these open:
   to SLAT, and an echoing letter is never in the word.
 - **The echoes can block every word while nobody is exhausted.** The brief doesn't let the game end
   there, so the choir holds its chord for a turn, at the usual cost. It's the only turn that changes
-  no letter.
+  no letter. Enter holds only if no other word has been typed, and refuses one as it always does.
 - **A song lasts through a night.** Echoes last 3 turns at Vespers. Every 8 new words bring the next
   hour, with another musical mode and echoes that last a turn longer, up to 8 turns at Dawn.
 - **A word may be sung again,** since refusing it could end a game that a listed word would save. It
@@ -45,25 +46,56 @@ These hold for every game, including one that's read from storage or from a link
 
 - A word is accepted exactly when it's listed, changes one or two letters, has no echoing letter and
   relieves every exhausted singer. The one exception is the held chord, which is accepted exactly
-  when no word is and everyone has breath. A refused word leaves the song as it was.
-- On each turn, a held letter costs exactly one unit and a changed one fills the breath. An abandoned
-  letter echoes for that hour's length, and every other echo shortens by one turn.
-- The list of echoes that the dome is given has just the forbidden letters, with their true counts.
-  Nobody is ever singing one of them.
+  when no word is and everyone has breath.
+- When the page offers a word, it saves one more turn with just that word if it's accepted, and
+  nothing if it's refused. Nothing else is ever saved, except by a hint, a new song or Mute.
+- The advice never objects to a word that would be accepted, or approves of one that wouldn't, and
+  it marks as urgent any change that would end the song. The reason picked for a refusal is true.
+- A song opens with full breath and no echoes. On each turn, a held letter costs exactly one unit and
+  a changed one fills the breath, so nobody holds a letter through more than three turns.
+- An abandoned letter echoes for that hour's length, and isn't sung again until then. Every other
+  echo shortens by one turn, and only a letter that was sung in the last eight turns can echo.
+- The list of echoes that the dome is given has just the forbidden letters, once each, with their
+  true counts. Nobody is ever singing one of them, and no more than two have the same count.
+- The hour moves on at every eighth different word after the opening, as far as Dawn, and the echoes
+  grow with it from 3 turns to 8. The score counts those words, less any on the list of hints.
 - The game is over exactly when a singer is exhausted and no word can be sung. Until then there's
   always a turn to take.
 - A hint is a legal word, and there is one whenever any word is legal.
-- When the next chord is chosen, a singer's pitch changes exactly if their letter does. Stringing
-  the chords into a score is only tested.
+- Every song reads back from its text as the same song, and any other text gives just the words that
+  it spells, or no song. Reading a song, choosing a hint and advising on a draft never panic.
+- The music has a bar for each turn, with that turn's letters, breaths, hour and echoes. A singer's
+  pitch changes exactly when their letter does.
+- Going from one bar to the next, the synthesizer starts a breath and a new voice for each singer
+  whose note is new, and doesn't start or stop anyone else's.
+
+The proofs stop at these places, and what's beyond each is only tested:
+
+- **The screen.** No proof says what a view draws, or how a sentence is worded.
+- **The page's state.** That keys build the right draft, that `game.sing` offers that draft on the
+  current song, and that `game.save` writes what it's given. The same goes for what a hint and a new
+  song save, and for the best score.
+- **The sound.** Which bar is played and when, its timing and levels, and all that Web Audio does.
+- **The word list.** "Listed" means whatever is read from words.txt.
+
+Two things are checked at run time, with a panic: that composing finds a chord for each turn, and a
+note for each echo. The claims about the music hold whenever it does.
 
 ## What's only tested
 
-- Which hour it is, the score, and that a fair song reads back from its link. Random games are also
-  compared with a plain model that works out breaths and echoes from the words alone.
 - All that the page shows and does: the letters, meters, echoes, keys, advice, written song, replay,
-  saving, two tabs at once, and the layout from a small phone to a large screen.
-- That the harmony is seldom harsh, and that the downloaded sound has the score's notes at their
-  times. The sound has been measured, but nobody has yet judged it by ear.
+  saving, two tabs at once, and the layout from a small phone to a large screen. Generated games are
+  compared with a plain model that works from the words alone, both in the rules and on the page.
+- That the word, the breaths and up to sixteen echoes can really be seen, by their pixels, at Vespers
+  and at Dawn in three sizes of window (test/seeing.py).
+- What a player hears, measured on its way to the speakers: the chord and its changes, an echo, Mute
+  and a replay (test/hearing.py).
+- That the downloaded sound has the score's notes at their times, a breath for just the singers who
+  change, no gap in a held chord, and echoes that fade. A longer song is cut at ten minutes, before
+  its last chord fades, and the page says so.
+- The messages for a refused clipboard and a failed recording (test/refusals.py).
+- That each note is in its singer's compass and the hour's mode, and that the harmony is seldom
+  harsh. The sound has been measured, but nobody has yet judged it by ear.
 
 The word list was written by hand and wasn't checked against a dictionary, so it lacks some real
 words. It's in site/src/rules/words.txt. A few tests count the words that fit, and may need new
@@ -73,7 +105,7 @@ numbers if it changes.
 
 | In site/src | |
 |-|-|
-| rules/ | Words, turns, hours, songs, the half-typed word and hints. None of it knows about the page |
+| rules/ | Words, turns, hours, songs, the half-typed word and hints. None of it knows about the page. promises.stet has the proofs that span many turns |
 | music/ | Harmony and the score, which depend only on the words, and the synthesizer that sings them |
 | game.stet, advice.stet | The game in progress, and the sentence under the choir |
 | performance.stet, sharing.stet | What's seen and heard now, replays, links and downloads |
