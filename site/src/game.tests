@@ -69,6 +69,13 @@ test "a song that has ended is replaced without a question" {
   expect shown_breaths(tab) == [3, 3, 3, 3] and found_and_best(tab) == ["0", "3"]
 }
 
+test "typing on after the last word doesn't throw the finished song away" {
+  tab = open_game()
+  tab.focus("New song")
+  enter_words(tab, "RING-KING-WING-WINE")
+  expect tab.texts(css(".bar .word")) == ["SING", "RING", "KING", "WING"]
+}
+
 test "keys that are pressed in a dialog don't reach the choir" {
   tab = open_game()
   tab.click("How to play")
