@@ -18,6 +18,7 @@ Type a word and press Enter, or pick a singer, a letter and Sing. The arrow keys
 singers, Backspace and Escape take letters back, and ? gives a hint. Beside the choir, the song is
 written out as it grows. You can replay it from the start or from any turn, download its first ten
 minutes as a WAV file, or copy a link that plays it. The game and your best score stay in the browser.
+Only one song is kept, so a new song asks before it replaces one, even one that has ended.
 
 ## The rules
 
@@ -49,6 +50,7 @@ These hold for every game, including one that's read from storage or from a link
   when no word is and everyone has breath.
 - When the page offers a word, it saves one more turn with just that word if it's accepted, and
   nothing if it's refused. Nothing else is ever saved, except by a hint, a new song or Mute.
+- A new song replaces one that has a turn in it only after the player has said yes to a question.
 - The advice never objects to a word that would be accepted, or approves of one that wouldn't, and
   it marks as urgent any change that would end the song. The reason picked for a refusal is true.
 - A song opens with full breath and no echoes. On each turn, a held letter costs exactly one unit and

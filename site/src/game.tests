@@ -61,18 +61,22 @@ test "a new song asks before it ends one in progress, and keeps the best score" 
   expect shown_echoes(tab) == "" and found_and_best(tab) == ["0", "2"]
 }
 
-test "a song that has ended is replaced without a question" {
+test "a song that has ended is replaced only once the player agrees" {
   tab = open_game()
   enter_words(tab, "RING-KING-WING")
   expect tab.is_visible("Ended at Vespers")
   tab.click("Sing another")
+  tab.click("Keep it")
+  expect shown_word(tab) == "WING"
+  tab.click("Sing another")
+  tab.click("Start anew")
   expect shown_breaths(tab) == [3, 3, 3, 3] and found_and_best(tab) == ["0", "3"]
 }
 
 test "typing on after the last word doesn't throw the finished song away" {
   tab = open_game()
   tab.focus("New song")
-  enter_words(tab, "RING-KING-WING-WINE")
+  enter_words(tab, "RING-KING-WING-WINE-WIRE")
   expect tab.texts(css(".bar .word")) == ["SING", "RING", "KING", "WING"]
 }
 

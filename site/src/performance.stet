@@ -65,12 +65,16 @@ pub fn return_to_game() {
 pub action start_new_song() {
   skip if running
 
-  if game.song.turns.size > 1 and not game.is_over {
+  if game.song.turns.size > 1 {
     is_sure = await dialog.confirm(
       "Start a new song?",
-      detail: "Yours can still go on, and it won't be kept.",
+      detail: if game.is_over {
+        "Yours won't be kept, so download it or copy its link first if you want it."
+      } else {
+        "Yours can still go on, and it won't be kept."
+      },
       accept: "Start anew",
-      decline: "Keep singing",
+      decline: if game.is_over { "Keep it" } else { "Keep singing" },
     )
     if not is_sure { return }
   }

@@ -64,7 +64,9 @@ test "a new song stops a replay, in this tab or another" {
   (listener, other) = (open_game(), open_game())
   enter_words(listener, "RING-KING-WING")
   listener.click("Replay from turn 2, KING")
-  (if each(true, false) { listener } else { other }).click("New song")
+  starter = if each(true, false) { listener } else { other }
+  starter.click("New song")
+  starter.click("Start anew")
   wait(3s)
   expect not listener.is_visible("Stop listening") and listener.count(css(".bar")) == 1
 }
