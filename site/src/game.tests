@@ -105,6 +105,18 @@ test "a saved song that breaks the rules is set aside" {
   expect shown_breaths(tab) == [3, 2, 2, 2]
 }
 
+const set_aside = "Your saved song couldn't be read, so here is a new one."
+
+test "a song with a word that's no longer listed isn't lost in silence" {
+  text = `{"words":"SING-SONG-LONX-LONE","hinted":["RING"]}`
+  tab = open_tab("/")
+  tab.store(:local, "dome.game", text)
+  tab.reload()
+  expect tab.is_visible(set_aside)
+  enter_words(tab, "RING")
+  expect tab.stored(:local, "dome.game.unread") == text and found_and_best(tab) == ["1", "1"]
+}
+
 test "the game can be played when the browser's storage is full" {
   tab = open_game()
   tab.set_storage_full(true)
