@@ -117,6 +117,24 @@ test "a song with a word that's no longer listed isn't lost in silence" {
   expect tab.stored(:local, "dome.game.unread") == text and found_and_best(tab) == ["1", "1"]
 }
 
+// Some of these edits leave a fair song. The rest break its form, or one of the rules.
+test "any saved song is shown whole, or else the player is told and a copy is kept" {
+  set_time_limit(2m)
+  var sung = concat(["SING-LINE-LONE"])
+  sung[each(0..sung.size)] = each('A', 'S')
+  spelled = sung.utf8_lossy()
+  text = "\{\"words\":\"{spelled}\",\"hinted\":[]}"
+  tab = open_tab("/")
+  tab.store(:local, "dome.game", text)
+  tab.reload()
+  is_whole = tab.texts(css(".bar .word")).join("-") == spelled
+  expect tab.is_visible(set_aside) == not is_whole
+
+  // A hint saves the game.
+  tab.press("?")
+  expect is_whole or tab.stored(:local, "dome.game.unread") == text
+}
+
 test "the game can be played when the browser's storage is full" {
   tab = open_game()
   tab.set_storage_full(true)
