@@ -101,7 +101,9 @@ note for each echo. The claims about the music hold whenever it does.
 
 The word list was written by hand and wasn't checked against a dictionary, so it lacks some real
 words. It's in site/src/rules/words.txt. A few tests count the words that fit, and may need new
-numbers if it changes.
+numbers if it changes. A change can also spoil links and saved songs: those that have a word that
+was removed, or a held chord that an added word would have spared. The page then says so, and keeps
+the saved text in the browser under "dome.game.unread".
 
 ## The code
 

@@ -52,6 +52,12 @@ task report_broken_link {
   toasts.show("That link's song is damaged, so here is your own.", kind: :warning)
 }
 
+task report_unreadable_song {
+  run while game.is_unreadable and not performance.is_guest
+
+  toasts.show("Your saved song couldn't be read, so here is a new one.", kind: :warning)
+}
+
 view Page() {
   live choir = performance.turn.choir
   live shows_draft = performance.is_singing and performance.takes_input

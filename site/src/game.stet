@@ -11,7 +11,13 @@ import ./rules/words { Letter, Word }
 data SavedGame { words: Text = "", hinted: List<Text> = [] }
 SavedGame is Json
 
-live saved = storage.slot("dome.game", SavedGame {}, on.outside_change: clear_draft())
+live saved = storage.slot(
+  "dome.game",
+  SavedGame { words: words.openings[0].text() },
+  from_text: read_saved,
+  on.outside_change: clear_draft(),
+)
+
 live best_saved = storage.slot("dome.best", 0)
 
 pub var draft = Draft()
@@ -19,7 +25,8 @@ pub var draft = Draft()
 // Why the word that was last offered was refused. It stays until the player types again.
 var complaint: Advice? = none
 
-pub live song = Song.read(@saved.value.words) else Song(words.openings[0])
+pub live is_unreadable = @saved.is_unreadable
+pub live song = Song.read(@saved.value.words) else panic("the slot holds only a song that reads")
 pub live turn = @song.latest()
 pub live is_over = @turn.choir.is_over()
 pub live must_hold = @turn.choir.must_hold()
@@ -27,6 +34,13 @@ pub live would_hold = @must_hold and @draft.over(@turn.choir.word) == @turn.choi
 pub live guidance = @complaint else advice.for_draft(@turn, @draft)
 pub live score = @song.found(@saved.value.hinted)
 pub live best = max(@best_saved.value, @score)
+
+// A change to the word list can make a saved song break the rules. The slot then gives a new game,
+// and keeps a copy of the old text.
+fn read_saved(text: Str) -> SavedGame? {
+  stored = try json.try_decode<SavedGame>(text)
+  if Song.read(stored.words) is none { none } else { stored }
+}
 
 pub fn write(letter: Letter) {
   @complaint = none
