@@ -99,8 +99,8 @@ with blank_tab() as tab:
     expect(echo > 0.002, "an echo is heard", echo)
 
     tab.click("Mute")
-    muted = listen(tab, after=3).loudness()
-    expect(muted < 0.002, "Mute silences the choir", muted)
+    muted = listen(tab, after=0.25).loudness()
+    expect(muted < 0.0002, "Mute silences the choir at once", muted)
     tab.click("Mute")
     expect_chord(listen(tab, after=0.8), "LONE, unmuted", sung=[A2, F_SHARP4, E5], unsung=[D3])
 
