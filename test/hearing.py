@@ -75,6 +75,18 @@ def expect_chord(sound, name, sung, unsung):
         expect(sound.strength(pitch) < 0.003, f"{name} lacks pitch {pitch}", sound.strength(pitch))
 
 
+def mute_here(tab):
+    tab.click("Mute")
+
+
+# The page hears a frame's write to storage as it would another tab's.
+def mute_elsewhere(tab):
+    tab.run("""{
+        const frame = document.body.appendChild(document.createElement("iframe"))
+        frame.contentWindow.localStorage["dome.muted"] = "true"
+    }""")
+
+
 with blank_tab() as tab:
     tab.run_before_each_page(TAP)
     tab.visit()
@@ -116,3 +128,23 @@ with blank_tab() as tab:
     replay = Sound(tab, start, now(tab))
     expect_chord(replay, "the replay", sung=[D3, D5, A2, E5], unsung=[])
     expect(tab.run("contexts.length") == 1, "the page has just one AudioContext", "more")
+
+    # Whatever is sounding, or is still to come, nothing gets past Mute.
+    for moment, words, seconds in [
+        ("a breath", ["line"], 0),
+        ("the echoes", ["line", "lone", "lore"], 1),
+        ("the last chord's fade", ["ring", "king", "wing"], 2.6),
+    ]:
+        for place, mute in [("here", mute_here), ("in another tab", mute_elsewhere)]:
+            tab.run("localStorage.clear()")
+            tab.visit()
+            tab.click("Begin singing")
+            heard = listen(tab, after=0).loudness()
+            expect(heard > 0.01, "the choir sings before it's muted", heard)
+            for word in words:
+                tab.press(*word, "Enter")
+            tab.wait_until(f"contexts[0].currentTime >= {now(tab) + seconds}")
+            mute(tab)
+            tab.wait_until("document.querySelector('[aria-label=Mute]').ariaPressed == 'true'")
+            muted = listen(tab, after=0.25).loudness()
+            expect(muted < 0.0002, f"Mute, pressed {place}, silences {moment}", muted)
