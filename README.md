@@ -90,8 +90,8 @@ note for each echo. The claims about the music hold whenever it does.
   compared with a plain model that works from the words alone, both in the rules and on the page.
 - That the word, the breaths and up to sixteen echoes can really be seen, by their pixels, at Vespers
   and at Dawn in three sizes of window (test/seeing.py).
-- What a player hears, measured on its way to the speakers: the chord and its changes, an echo, Mute
-  and a replay (test/hearing.py).
+- What a player hears, measured on its way to the speakers: the chord and its changes, an echo, a
+  replay, and that Mute silences everything within a quarter of a second (test/hearing.py).
 - That the downloaded sound has the score's notes at their times, a breath for just the singers who
   change, no gap in a held chord, and echoes that fade. A longer song is cut at ten minutes, before
   its last chord fades, and the page says so.

@@ -39,6 +39,7 @@ pub FakeSpeaker is Speaker {
   fn wake(self) {}
   fn play(self, _bar: Bar) {}
   fn hush(self, _fade_seconds: F64) {}
+  fn set_muted(self, _is_muted: Bool) {}
 }
 
 // The word of each bar that has been played, as in "SING-SONG".

@@ -92,6 +92,12 @@ task keep_sounding {
   Speaker.hush(if @is_singing { 0.4 } else { score.closing_seconds })
 }
 
+task follow_mute {
+  restart on @is_muted
+
+  Speaker.set_muted(@is_muted)
+}
+
 task advance_replay {
   run while @is_replaying
   restart on @playhead

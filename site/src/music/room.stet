@@ -6,11 +6,13 @@ import ../rules/choir { Singer }
 import ../rules/night { Hour }
 
 const reverb_seconds = 5.0
+const output_level = 0.85
 
 pub type Room {
   pub readonly context: BaseAudioContext,
   input: GainNode,
   wet: GainNode,
+  output: GainNode,
   noise: AudioBuffer,
 }
 
@@ -20,10 +22,16 @@ pub fn Room.new(context: BaseAudioContext) -> Room {
   wet = GainNode(context, gain: 0.0)
   reverb = ConvolverNode(context, buffer: reverberation(context))
   limiter = DynamicsCompressorNode(context, threshold: -12, knee: 10, ratio: 8, release: 0.4)
+  output = GainNode(context, gain: output_level)
   input.connect(dry).connect(limiter)
   input.connect(reverb).connect(wet).connect(limiter)
-  limiter.connect(GainNode(context, gain: 0.85)).connect(context.destination)
-  Room { context, input, wet, noise: white_noise(context) }
+  limiter.connect(output).connect(context.destination)
+  Room { context, input, wet, output, noise: white_noise(context) }
+}
+
+// This comes after the dome, so it also silences the ringing and the echoes that are still to come.
+pub fn Room.set_muted(self, is_muted: Bool, time: F64) {
+  @output.gain.set_target_at_time(if is_muted { 0.0 } else { output_level }, time, 0.02)
 }
 
 // The dome rings more as its echoes grow longer.

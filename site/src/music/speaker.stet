@@ -8,6 +8,7 @@ pub port Speaker {
   wake()
   play(bar: Bar)
   hush(fade_seconds: F64)
+  set_muted(is_muted: Bool)
 }
 
 var output: (AudioContext, Synth)? = none
@@ -31,6 +32,12 @@ pub WebSpeaker is Speaker {
   fn hush(self, fade_seconds: F64) {
     if edit speaker.output is some((context, synth)) {
       synth.hush(context.current_time, fade_seconds)
+    }
+  }
+
+  fn set_muted(self, is_muted: Bool) {
+    if speaker.output is some((context, synth)) {
+      synth.room.set_muted(is_muted, context.current_time)
     }
   }
 }

@@ -82,7 +82,7 @@ fn Voice.stop(self, time: F64, fade_seconds: F64) {
   for oscillator in @oscillators { oscillator.stop(time + fade_seconds) }
 }
 
-pub type Synth { room: Room, voices: [Voice?; 4] }
+pub type Synth { pub readonly room: Room, voices: [Voice?; 4] }
 
 pub fn Synth.new(context: BaseAudioContext) -> Synth {
   Synth { room: Room(context), voices: [none; 4] }
