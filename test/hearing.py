@@ -116,9 +116,13 @@ with blank_tab() as tab:
     tab.click("Mute")
     expect_chord(listen(tab, after=0.8), "LONE, unmuted", sung=[A2, F_SHARP4, E5], unsung=[D3])
 
-    # A phone suspends the sound like this for a call, and the next key has to bring it back.
+    # A phone suspends the sound like this for a call, and the next key has to bring it back. There
+    # that's a key on the screen.
     tab.run("contexts[0].suspend()")
     tab.press("ArrowRight")
+    tab.wait_until("contexts[0].state == 'running'")
+    tab.run("contexts[0].suspend()")
+    tab.click("Erase")
     tab.wait_until("contexts[0].state == 'running'")
 
     start = now(tab)
