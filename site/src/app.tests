@@ -139,6 +139,29 @@ test "typing begins the song too, and the first key isn't lost" {
   expect heard_words() == "SING-RING"
 }
 
+// A phone may have suspended the sound, and resumes it only when it's asked to during a press.
+test "every kind of button asks for the sound once the song has begun" {
+  button = css(
+    each(
+      ".singer.alto",
+      ".keyboard > :first-child > :first-child",
+      ".key.hint",
+      ".key.sing",
+      `[aria-label="Erase"]`,
+      `[aria-label="Mute"]`,
+      `[aria-label="How to play"]`,
+      `[aria-label="New song"]`,
+      `[aria-label="Replay from the start"]`,
+      `[aria-label="Copy a link to the song"]`,
+      ".bar",
+    )
+  )
+  tab = open_game()
+  wakes = Speaker.wake.calls.size
+  tab.click(button)
+  expect Speaker.wake.calls.size > wakes
+}
+
 test "the choir is quiet while the tab is hidden" {
   tab = open_game()
   hushes = Speaker.hush.calls.size
