@@ -62,7 +62,12 @@ view Page() {
   live choir = performance.turn.choir
   live shows_draft = performance.is_singing and performance.takes_input
 
-  <div class="page dark {performance.turn.hour().name}" on.keydown={press(event)}>
+  <div
+    class="page dark {performance.turn.hour().name}"
+    role="presentation"
+    on.keydown={press(event)}
+    on.click={performance.keep_awake()}
+  >
     <Masthead/>
     <Hours turn={performance.turn} shows_score={not performance.is_guest}/>
     <main>

@@ -41,10 +41,12 @@ pub fn begin() {
   Speaker.wake()
 }
 
-pub fn toggle_mute() {
-  @muted.set(not @is_muted)
+// A phone suspends the sound for a call, and lets it resume only during a press.
+pub fn keep_awake() {
   if @is_singing { Speaker.wake() }
 }
+
+pub fn toggle_mute() { @muted.set(not @is_muted) }
 
 pub fn replay_from(position: Int) {
   @playhead = position

@@ -42,7 +42,7 @@ pub WebSpeaker is Speaker {
   }
 }
 
-// A phone may suspend the sound, as it does for a call. If it won't resume now, the next key tries.
+// If the sound won't resume now, the next press tries again.
 action resume(context: AudioContext) {
   restart if running
 
