@@ -34,3 +34,11 @@ with blank_tab() as tab:
         tab.press(*"lone", "Enter")
         tab.wait_until("document.querySelector('.singers').ariaLabel.endsWith('LONE')")
         tab.run("localStorage.clear()")
+
+    # A browser that refuses to make sound can still play the game.
+    tab.visit()
+    tab.run(f"window.AudioContext = function () {{ throw {REFUSAL} }}; null")
+    tab.click("Begin singing")
+    tab.press(*"song", "Enter")
+    shown = tab.run("document.querySelector('.singers').ariaLabel + document.body.innerText")
+    expect("singing SONG" in shown and "went wrong" not in shown, "SONG is sung in silence", repr(shown[-60:]))
