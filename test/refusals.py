@@ -18,6 +18,11 @@ CASES = [
     ("delete window.AudioContext; delete window.OfflineAudioContext", DOWNLOAD, NO_DOWNLOAD),
 ]
 
+SOUND_PARTS = [
+    "AudioContext", "AudioBufferSourceNode", "BiquadFilterNode", "ConvolverNode",
+    "DynamicsCompressorNode", "GainNode", "OscillatorNode", "PeriodicWave", "StereoPannerNode",
+]
+
 with blank_tab() as tab:
     for fault, button, message in CASES:
         tab.visit()
@@ -35,10 +40,16 @@ with blank_tab() as tab:
         tab.wait_until("document.querySelector('.singers').ariaLabel.endsWith('LONE')")
         tab.run("localStorage.clear()")
 
-    # A browser that refuses to make sound can still play the game.
-    tab.visit()
-    tab.run(f"window.AudioContext = function () {{ throw {REFUSAL} }}; null")
-    tab.click("Begin singing")
-    tab.press(*"song", "Enter")
-    shown = tab.run("document.querySelector('.singers').ariaLabel + document.body.innerText")
-    expect("singing SONG" in shown and "went wrong" not in shown, "SONG is sung in silence", repr(shown[-60:]))
+    # Whichever part of the sound is refused, the game goes on without it.
+    for part in SOUND_PARTS:
+        tab.visit()
+        tab.run(f"window.{part} = function () {{ throw {REFUSAL} }}; null")
+        tab.click("Begin singing")
+        tab.press(*"song", "Enter")
+        choir = tab.run("document.querySelector('.singers').ariaLabel")
+        expect(choir.endswith("SONG"), f"a turn can be taken without {part}", repr(choir))
+
+        # It's no fault for a browser to have no sound at all.
+        shown = tab.run("document.body.innerText")
+        expect(part != "AudioContext" or "went wrong" not in shown, "there's no complaint", repr(shown[-60:]))
+        tab.run("localStorage.clear()")
