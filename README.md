@@ -95,7 +95,8 @@ note for each echo. The claims about the music hold whenever it does.
 - That the downloaded sound has the score's notes at their times, a breath for just the singers who
   change, no gap in a held chord, and echoes that fade. A longer song is cut at ten minutes, before
   its last chord fades, and the page says so.
-- The messages for a refused clipboard and a failed recording (test/refusals.py).
+- The messages for a refused clipboard and a failed recording, and that the game goes on if the
+  browser refuses any part of the sound (test/refusals.py).
 - That each note is in its singer's compass and the hour's mode, and that the harmony is seldom
   harsh. The sound has been measured, but nobody has yet judged it by ear.
 

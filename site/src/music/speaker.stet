@@ -11,33 +11,38 @@ pub port Speaker {
   set_muted(is_muted: Bool)
 }
 
-var output: (AudioContext, Synth)? = none
+var output: AudioContext? = none
+
+// This is made for the first bar, and not in `wake`, where a panic would undo the player's press.
+var choir: Synth? = none
 
 pub data WebSpeaker {}
 
 pub WebSpeaker is Speaker {
   fn wake(self) {
     if speaker.output is none and window.supports("AudioContext") {
-      context = AudioContext(latency_hint: :playback)
-      speaker.output = (context, Synth(context))
+      // A browser that refuses to make sound can still play the game.
+      speaker.output = AudioContext(latency_hint: :playback) catch _ { return }
     }
 
-    if speaker.output is some((context, _)) and context.state != :running { resume(context) }
+    if speaker.output is some(context) and context.state != :running { resume(context) }
   }
 
   fn play(self, bar: Bar) {
-    if edit speaker.output is some((context, synth)) { synth.play(bar, context.current_time) }
+    context = speaker.output else return
+    if speaker.choir is none { speaker.choir = Synth(context) }
+    if edit speaker.choir is some(synth) { synth.play(bar, context.current_time) }
   }
 
   fn hush(self, fade_seconds: F64) {
-    if edit speaker.output is some((context, synth)) {
-      synth.hush(context.current_time, fade_seconds)
+    if edit speaker.choir is some(synth) {
+      synth.hush(synth.room.context.current_time, fade_seconds)
     }
   }
 
   fn set_muted(self, is_muted: Bool) {
-    if speaker.output is some((context, synth)) {
-      synth.room.set_muted(is_muted, context.current_time)
+    if speaker.choir is some(synth) {
+      synth.room.set_muted(is_muted, synth.room.context.current_time)
     }
   }
 }
