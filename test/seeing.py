@@ -114,3 +114,11 @@ with blank_tab() as tab:
             freeze(tab, moment_ms)
             seen = look(tab)
             expect(seen == sight, f"a window of {width} by {height} shows {sight}", seen)
+
+    # A high-contrast theme replaces the page's colors, but not those of the drawing behind it.
+    theme = {"forced-colors": "active", "prefers-color-scheme": "dark"}
+    tab.call("Emulation.setEmulatedMedia", features=[{"name": k, "value": v} for k, v in theme.items()])
+    open_song(tab, "LORE")
+    freeze(tab, 0)
+    seen = look(tab)
+    expect(seen == SIGHTS[0], f"a high-contrast theme shows {SIGHTS[0]}", seen)
