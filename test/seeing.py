@@ -66,7 +66,7 @@ def freeze(tab, moment_ms):
 def marks_of(tab, shown, part, paint="fill"):
     hidden = picture(tab, f"{part} {{ visibility: hidden !important }}")
     alone = picture(tab, f"""
-        * {{ visibility: hidden !important; opacity: 1 !important }}
+        * {{ visibility: hidden !important; opacity: 1 !important; forced-color-adjust: none !important }}
         {part} {{ visibility: visible !important; {paint}: white !important }}
     """)
     return tab.run(f"({COMPARE})({json.dumps(part)}, {json.dumps([shown, hidden, alone])})")
@@ -116,9 +116,14 @@ with blank_tab() as tab:
             expect(seen == sight, f"a window of {width} by {height} shows {sight}", seen)
 
     # A high-contrast theme replaces the page's colors, but not those of the drawing behind it.
-    theme = {"forced-colors": "active", "prefers-color-scheme": "dark"}
-    tab.call("Emulation.setEmulatedMedia", features=[{"name": k, "value": v} for k, v in theme.items()])
-    open_song(tab, "LORE")
-    freeze(tab, 0)
-    seen = look(tab)
-    expect(seen == SIGHTS[0], f"a high-contrast theme shows {SIGHTS[0]}", seen)
+    for scheme in ["light", "dark"]:
+        theme = {"forced-colors": "active", "prefers-color-scheme": scheme}
+        tab.call("Emulation.setEmulatedMedia", features=[{"name": k, "value": v} for k, v in theme.items()])
+        open_song(tab, "LORE")
+        freeze(tab, 0)
+        seen = look(tab)
+        expect(seen == SIGHTS[0], f"a {scheme} high-contrast theme shows {SIGHTS[0]}", seen)
+        for part in ["header button svg > *", ".key", ".bar .word span"]:
+            marks = marks_of(tab, picture(tab), part, paint="color")
+            unclear = [at for at, mark in enumerate(marks) if not mark["is_clear"]]
+            expect(marks and not unclear, f"a {scheme} high-contrast theme shows every {part}", unclear)
