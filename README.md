@@ -89,7 +89,7 @@ note for each echo. The claims about the music hold whenever it does.
   saving, two tabs at once, and the layout from a small phone to a large screen. Generated games are
   compared with a plain model that works from the words alone, both in the rules and on the page.
 - That the word, the breaths and up to sixteen echoes can really be seen, by their pixels, at Vespers
-  and at Dawn in three sizes of window (test/seeing.py).
+  and at Dawn in three sizes of window, and in high-contrast themes (test/seeing.py).
 - What a player hears, measured on its way to the speakers: the chord and its changes, an echo, a
   replay, and that Mute silences everything within a quarter of a second (test/hearing.py).
 - That the downloaded sound has the score's notes at their times, a breath for just the singers who

@@ -12,6 +12,9 @@
   --pane: rgb(10 8 22 / 0.62);
   --key-height: clamp(2.3rem, 5.4vh, 3rem);
   --singer-width: clamp(5rem, 15vh, 10.5rem);
+
+  /* A high-contrast theme would empty the breath meters, and put dark buttons on the dark dome. */
+  forced-color-adjust: none;
 }
 
 body { background: #0c0b16; color: var(--ink); }
