@@ -71,7 +71,7 @@ pub action start_new_song() {
     is_sure = await dialog.confirm(
       "Start a new song?",
       detail: if game.is_over {
-        "Yours won't be kept, so download it or copy its link first if you want it."
+        "Yours has ended, and it won't be kept."
       } else {
         "Yours can still go on, and it won't be kept."
       },
