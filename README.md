@@ -63,7 +63,8 @@ These hold for every game, including one that's read from storage or from a link
   grow with it from 3 turns to 8. The score counts those words, less any on the list of hints.
 - The game is over exactly when a singer is exhausted and no word can be sung. Until then there's
   always a turn to take.
-- A hint is a legal word, and there is one whenever any word is legal.
+- A hint is a legal word, and there is one whenever any word is legal. Taking it leaves the song's
+  turns as they were.
 - Every song reads back from its text as the same song, and any other text gives just the words that
   it spells, or no song. Reading a song, choosing a hint and advising on a draft never panic.
 - The music has a bar for each turn, with that turn's letters, breaths, hour and echoes. A singer's
@@ -75,8 +76,8 @@ The proofs stop at these places, and what's beyond each is only tested:
 
 - **The screen.** No proof says what a view draws, or how a sentence is worded.
 - **The page's state.** That keys build the right draft, that `game.sing` offers that draft on the
-  current song, and that `game.save` writes what it's given. The same goes for what a hint and a new
-  song save, and for the best score.
+  current song, and that `game.save` writes what it's given. The same goes for the list of hints,
+  what a new song saves, and the best score.
 - **The sound.** Which bar is played and when, its timing and levels, and all that Web Audio does.
 - **The word list.** "Listed" means whatever is read from words.txt.
 

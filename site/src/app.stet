@@ -23,7 +23,7 @@ claim never uses game.save except [game.offer, game.take_hint, game.start_over]
 claim never uses Storage.set except [game.save, performance.toggle_mute]
 
 // A song that has even one turn is thrown away only when the player has said that it may be.
-claim before game.start_over() { game.song.turns.size == 1 or dialog.confirm returned true }
+claim before game.start_over() { dialog.confirm returned true or game.song.turns.size == 1 }
 
 fn press(event: KeyEvent) {
   if event.key == "Escape" and performance.is_replaying { return performance.stop_replay() }

@@ -94,6 +94,9 @@ fn offer(so_far: Song, offered: Draft, hinted: [Text]) -> Advice? {
 
 // Puts a good word in the draft. It won't count as found, unless the player had already sung it.
 pub fn take_hint() {
+  // A hint neither takes a turn nor loses one.
+  claim before save(kept, _) { kept == @song }
+
   word = hint.suggest(@song) else return
   @complaint = none
   @draft = Draft.of(word)

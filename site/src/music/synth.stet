@@ -143,6 +143,12 @@ pub fn Synth.hush(edit self, time: F64, fade_seconds: F64) {
 }
 
 fn breathe_and_start(room: Room, note: Note, time: F64) -> Voice {
+  claim any Room.whisper(_, singer, _, level, start, _) returned _ {
+    singer == note.singer and level > 0.0 and identical(start, time)
+  }
+
+  claim Voice.start.calls.size == 1 and result.note == note
+
   // The higher voices come in a moment after the lower ones.
   entry = time + inhale_seconds + 0.05 * F64(Int(note.singer))
   room.whisper(note.singer, 1500.0, 0.035, time, inhale_seconds)

@@ -6,10 +6,16 @@ import ./words { Letter, Word }
 // How things stand after a turn. `new_words` counts the different words since the opening one.
 pub data Turn { choir: Choir, new_words: Size }
 
-pub fn Turn.hour(self) -> Hour { night.hour_after(@new_words) }
+pub fn Turn.hour(self) -> Hour {
+  claim Int(result) == min(@new_words / 8, 5)
+
+  night.hour_after(@new_words)
+}
 
 // For looking ahead to a word that's known to be allowed.
 pub fn Turn.choir_after(self, word: Word) -> Choir {
+  claim result.word == word and choir.follows(@choir, result, @hour().echo_length)
+
   @choir.after(word, @hour().echo_length) else panic("that word isn't allowed")
 }
 

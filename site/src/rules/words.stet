@@ -45,7 +45,12 @@ pub proof fn reads_back(word: Word) {
 
 pub fn Word.is_listed(self) -> Bool { listed.has(self) }
 
-pub fn Word.has(self, letter: Letter) -> Bool { @letters.has(letter) }
+// The claims about echoes use this to say which letters were abandoned.
+pub fn Word.has(self, letter: Letter) -> Bool {
+  claim result == any at in 0..4 { @letters[at] == letter }
+
+  @letters.has(letter)
+}
 
 // How many singers would have to change their letter to get from this word to the other.
 pub fn Word.distance(self, other: Word) -> Int {
