@@ -66,7 +66,8 @@ These hold for every game, including one that's read from storage or from a link
 - A hint is a legal word, and there is one whenever any word is legal. Taking it leaves the song's
   turns as they were.
 - Every song reads back from its text as the same song, and any other text gives just the words that
-  it spells, or no song. Reading a song, choosing a hint and advising on a draft never panic.
+  it spells, or no song. Reading a song, choosing a hint, advising on a draft and composing the
+  music never panic.
 - The music has a bar for each turn, with that turn's letters, breaths, hour and echoes. A singer's
   pitch changes exactly when their letter does.
 - Going from one bar to the next, the synthesizer starts a breath and a new voice for each singer
@@ -80,9 +81,6 @@ The proofs stop at these places, and what's beyond each is only tested:
   what a new song saves, and the best score.
 - **The sound.** Which bar is played and when, its timing and levels, and all that Web Audio does.
 - **The word list.** "Listed" means whatever is read from words.txt.
-
-Two things are checked at run time, with a panic: that composing finds a chord for each turn, and a
-note for each echo. The claims about the music hold whenever it does.
 
 ## What's only tested
 

@@ -5,7 +5,8 @@ import ../rules/night { Hour }
 import ../rules/words { Letter, Word }
 
 // Pitches are MIDI's numbers, in which middle C is 60. A chord has one for each singer.
-pub type Chord = [Int; 4]
+type Pitch = Int where 0 <= it <= 127
+pub type Chord = [Pitch; 4]
 
 // D major, spread wide.
 pub const opening_chord: Chord = [50, 57, 66, 74]
@@ -35,16 +36,26 @@ pub fn is_in_mode(pitch: Int, hour: Hour) -> Bool { mode(hour).has(degree(pitch)
 pub fn frequency(pitch: Int) -> F64 { 440.0 * (F64(pitch - 69) / 12.0).exp2() }
 
 pub fn next_chord(chord: Chord, before: Word, after: Word, hour: Hour) -> Chord {
+  claim never panics
+
   // A held letter is one unbroken note, and a new letter is always heard as a new note.
   claim every at in 0..4 {
     (result[at] == chord[at]) == (after.letters[at] == before.letters[at])
   }
 
   var candidates = List<Chord>()
-  for bass in pitches_for(:bass, chord, before, after, hour) {
-    for tenor in pitches_for(:tenor, chord, before, after, hour) {
-      for alto in pitches_for(:alto, chord, before, after, hour) {
-        for soprano in pitches_for(:soprano, chord, before, after, hour) {
+  for bass_at, bass in pitches_for(:bass, chord, before, after, hour) {
+    invariant bass_at == 0 or not candidates.is_empty()
+
+    for tenor_at, tenor in pitches_for(:tenor, chord, before, after, hour) {
+      invariant tenor_at == 0 or not candidates.is_empty()
+
+      for alto_at, alto in pitches_for(:alto, chord, before, after, hour) {
+        invariant alto_at == 0 or not candidates.is_empty()
+
+        for soprano_at, soprano in pitches_for(:soprano, chord, before, after, hour) {
+          invariant soprano_at == 0 or not candidates.is_empty()
+
           candidates.push([bass, tenor, alto, soprano])
         }
       }
@@ -55,12 +66,15 @@ pub fn next_chord(chord: Chord, before: Word, after: Word, hour: Hour) -> Chord 
     else panic("every compass has several notes of every mode")
 }
 
-fn pitches_for(singer: Singer, chord: Chord, before: Word, after: Word, hour: Hour) -> List<Int> {
+fn pitches_for(singer: Singer, chord: Chord, before: Word, after: Word, hour: Hour) -> List<Pitch> {
+  claim never panics
+  claim not result.is_empty()
+
   at = Int(singer)
   if after.letters[at] == before.letters[at] { return [chord[at]] }
   (lowest, highest) = compass(singer)
   List
-    .filled_by(highest - lowest + 1, step => lowest + step)
+    .filled_by(highest - lowest + 1, step => Pitch(lowest + step))
     .filter(pitch => pitch != chord[at] and is_in_mode(pitch, hour))
 }
 
@@ -84,7 +98,14 @@ fn roughness(chord: Chord) -> Int {
 
 fn clash(semitones: Int, is_on_bass: Bool = false) -> Int {
   // The voices have met or crossed.
-  if semitones <= 0 { return 90 + clash(12 - semitones) }
+  if semitones <= 0 {
+    90 + dissonance(12 - semitones, false)
+  } else {
+    dissonance(semitones, is_on_bass)
+  }
+}
+
+fn dissonance(semitones: Int, is_on_bass: Bool) -> Int {
   match semitones % 12 {
     1 => 200
     6 => 100

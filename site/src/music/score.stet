@@ -2,7 +2,7 @@
 // the same piece that was first sung.
 import ../rules/choir { Breath, Singer }
 import ../rules/night { Hour }
-import ../rules/song { Song, Turn }
+import ../rules/song { Song, Turn, is_fair }
 import ../rules/words { Letter }
 import ./harmony { Chord }
 
@@ -41,6 +41,7 @@ spec fn leads_on(before: Bar, after: Bar) -> Bool {
 }
 
 pub fn compose(song: Song) -> List<Bar> {
+  claim never panics
   claim result.size == song.turns.size
   claim every at, bar in result { is_setting_of(bar, song.turns[at]) }
   claim every at in 1..result.size { leads_on(result[at - 1], result[at]) }
@@ -50,6 +51,13 @@ pub fn compose(song: Song) -> List<Bar> {
   for at, turn in song.turns {
     invariant bars.size == at
     invariant every letter, note in last_notes { note.letter == letter }
+    invariant every letter: Letter {
+      if at > 0 and (word.has(letter) or song.turns[at - 1].choir.is_echoing(letter)) {
+        last_notes.has(letter)
+      }
+    }
+
+    invariant word == song.turns[max(at - 1, 0)].choir.word
     invariant if at > 0 {
       every voice in 0..4 {
         bars[at - 1].notes[voice].pitch == chord[voice]
@@ -61,6 +69,12 @@ pub fn compose(song: Song) -> List<Bar> {
     word = turn.choir.word
     notes = notes_of(turn, chord)
     for note in notes { last_notes[note.letter] = note }
+    prove if at > 0 { is_fair(song.turns[at - 1], turn) }
+    prove every voice in 0..4 { last_notes.has(word.letters[voice]) }
+    prove every letter: Letter {
+      if turn.choir.is_echoing(letter) { last_notes.has(letter) }
+    }
+
     echoes = turn.choir.echoes().map(echo => EchoNote {
       note: last_notes.get(echo.letter) else panic("only a letter that was sung can echo"),
       turns_left: echo.turns_left,
