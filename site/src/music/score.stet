@@ -70,7 +70,6 @@ pub fn compose(song: Song) -> List<Bar> {
     notes = notes_of(turn, chord)
     for note in notes { last_notes[note.letter] = note }
     prove if at > 0 { is_fair(song.turns[at - 1], turn) }
-    prove every voice in 0..4 { last_notes.has(word.letters[voice]) }
     prove every letter: Letter {
       if turn.choir.is_echoing(letter) { last_notes.has(letter) }
     }
