@@ -94,6 +94,15 @@ fn quarter_second_of(file: [u8], start: F64) -> List<F64> {
   second_of(file, start)[..sample_rate / 4]
 }
 
+test "the music doesn't swell at a join" with test_tabs {
+  set_time_limit(5m)
+
+  // These words go round in four bars, so the seventh is the same as the eleventh, which is a join.
+  file = download_of("MATE{"-META-MATE-TAME-MATE".repeat(3)}")
+  (usual, joined) = (quarter_second_of(file, 14.4), quarter_second_of(file, 24.0))
+  expect 0.95 < loudness(joined) / loudness(usual) < 1.05
+}
+
 // No voice has a harmonic as high as these pitches, so all that's there as a bar begins is breath.
 fn breath_in(file: [u8], bar: Int) -> F64 {
   samples = quarter_second_of(file, 2.4 * F64(bar))
