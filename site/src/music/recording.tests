@@ -1,7 +1,7 @@
 import math { tau }
 import test_tabs { BrowserTab, TestFile, open_tab, wait }
 import ../helpers { enter_words, open_game }
-import ../rules/song { dead_end }
+import ../rules/song { dead_end, song_of }
 import ./harmony
 
 const cut_short = "The recording has the first ten minutes."
@@ -101,6 +101,27 @@ test "the music doesn't swell at a join" with test_tabs {
   file = download_of("MATE{"-META-MATE-TAME-MATE".repeat(3)}")
   (usual, joined) = (quarter_second_of(file, 14.4), quarter_second_of(file, 24.0))
   expect 0.95 < loudness(joined) / loudness(usual) < 1.05
+}
+
+test "a bar sounds the same at a join as it does anywhere else" with test_tabs {
+  set_time_limit(5m)
+
+  // These go round in six bars, with notes that are held for up to four. From the two starts, the
+  // joins fall on every bar of the round.
+  round = ["BOZO", "BOAT", "LOFT", "LOGO", "ERGO", "ORZO"]
+  first = each(0, 1)
+  words = List.filled_by(32, at => round[(first + at) % 6]).join("-")
+  bars = score.compose(song_of(words))
+  expect bars[4..26] == bars[10..32]
+
+  file = download_of(words)
+  for (join, twin) in [(10.0, 16.0), (20.0, 14.0), (30.0, 24.0)] {
+    for offset in [-0.25, 0.0, 0.25, 0.5, 1.0] {
+      joined = quarter_second_of(file, 2.4 * join + offset)
+      usual = quarter_second_of(file, 2.4 * twin + offset)
+      expect 0.95 < loudness(joined) / loudness(usual) < 1.05
+    }
+  }
 }
 
 // No voice has a harmonic as high as these pitches, so all that's there as a bar begins is breath.
