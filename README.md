@@ -92,8 +92,8 @@ The proofs stop at these places, and what's beyond each is only tested:
 - What a player hears, measured on its way to the speakers: the chord and its changes, an echo, a
   replay, and that Mute silences everything within a quarter of a second (test/hearing.py).
 - That the downloaded sound has the score's notes at their times, a breath for just the singers who
-  change, no gap in a held chord, and echoes that fade. A longer song is cut at ten minutes, before
-  its last chord fades, and the page says so.
+  change, no gap in a held chord, no swell where its passages are joined, and echoes that fade. A
+  longer song is cut at ten minutes, before its last chord fades, and the page says so.
 - The messages for a refused clipboard and a failed recording, and that the game goes on if the
   browser refuses any part of the sound (test/refusals.py).
 - That each note is in its singer's compass and the hour's mode, and that the harmony is seldom

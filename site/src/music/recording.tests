@@ -73,7 +73,7 @@ test "a splice fades one passage into the next" {
   var track = List<F32>()
   splice(edit track, [1.0, 1.0, 1.0], 2)
   splice(edit track, [2.0, 2.0, 2.0], 2)
-  expect track.map(x => F64(x).to_fixed(2)) == ["1.00", "1.00", "2.12", "2.00"]
+  expect track.map(x => F64(x).to_fixed(2)) == ["1.00", "1.00", "1.50", "2.00"]
 }
 
 test "a longer recording keeps its time and its loudness across a join" with test_tabs {
