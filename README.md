@@ -12,6 +12,22 @@ while the letters that you left behind echo in the dome. All of the sound is syn
 
 It's written in Stet, whose pages are experimental. It has only been tried in Chromium.
 
+## Questions for the owner
+
+The brief doesn't settle these, nor the four choices under "The rules".
+
+- **Should typing over a full word start it again?** A fifth letter replaces the fourth. So typing
+  SINX and then BONE, with no Escape between, shows SINE, and Enter sings that. The same happens
+  after a hint. Starting again at the Bass would suit typists, but a slip in the last letter would
+  then need Backspace.
+- **Should Enter always sing a word that's been started?** It does, even when Tab has taken the
+  focus to a button such as Erase, and a turn can't be undone. Space presses the button. Otherwise,
+  typing a word and Enter would press whichever button was last clicked.
+- **Should a download have the whole song?** It stops at ten minutes, or 250 chords, because it's
+  made in memory. A replay and a link have all of it.
+- **Should the list come from a dictionary?** It refuses some real words, such as FAVE, KINS, LEIS
+  and OAKY, so a song can end although the player knows a word that would fit.
+
 ## Playing
 
 Type a word and press Enter, or pick a singer, a letter and Sing. The arrow keys move between the
@@ -114,6 +130,8 @@ the saved text in the browser under "dome.game.unread".
 | game.stet, advice.stet | The game in progress, and the sentence under the choir |
 | performance.stet, sharing.stet | What's seen and heard now, replays, links and downloads |
 | views/, app.stet | The drawing, the layout and the keys |
+
+The page keeps its own colors in a high-contrast theme, since the dome behind everything is dark.
 
 It uses Stet's look, icons, dialogs, toasts and tooltips. It leaves widgets/shortcuts, because the
 keys here are mostly letters being typed, and not commands to list in a palette.
