@@ -14,7 +14,7 @@ It's written in Stet, whose pages are experimental. It has only been tried in Ch
 
 ## Questions for the owner
 
-The brief doesn't settle these, nor the four choices under "The rules".
+The brief doesn't settle these.
 
 - **Should typing over a full word start it again?** A fifth letter replaces the fourth. So typing
   SINX and then BONE, with no Escape between, shows SINE, and Enter sings that. The same happens
@@ -23,10 +23,6 @@ The brief doesn't settle these, nor the four choices under "The rules".
 - **Should Enter always sing a word that's been started?** It does, even when Tab has taken the
   focus to a button such as Erase, and a turn can't be undone. Space presses the button. Otherwise,
   typing a word and Enter would press whichever button was last clicked.
-- **Should a download have the whole song?** It stops at ten minutes, or 250 chords, because it's
-  made in memory. A replay and a link have all of it.
-- **Should the list come from a dictionary?** It refuses some real words, such as FAVE, KINS, LEIS
-  and OAKY, so a song can end although the player knows a word that would fit.
 
 ## Playing
 
@@ -38,14 +34,14 @@ Only one song is kept, so a new song asks before it replaces one, even one that 
 
 ## The rules
 
-- A turn changes one or two letters, and makes one of the 2,387 listed words.
+- A turn changes one or two letters, and makes one of the 2,409 listed words.
 - A singer who changes has 3 units of breath. A held letter costs exactly one a turn, and a singer
   who has none left must change.
 - A letter that leaves the word echoes, and nobody can sing it until it fades. The letters that are
   shown echoing are exactly those that are forbidden.
 - The game ends only when no listed word can relieve the exhausted singers.
 
-The brief left these open:
+The brief left these open, and the owner has accepted them:
 
 - **A letter is abandoned when nobody is singing it.** So TOOT to TOOL leaves no echo, nor does SALT
   to SLAT, and an echoing letter is never in the word.

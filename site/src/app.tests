@@ -71,12 +71,21 @@ test "the page warns of a word that would end the song" {
 // These counts were worked out by a separate program.
 test "the page counts the words that fit, now and after the one that's typed" {
   tab = open_game()
-  expect shown_advice(tab) == "Change one or two letters. 113 words would fit."
+  expect shown_advice(tab) == "Change one or two letters. 116 words would fit."
   type_letters(tab, "SO")
-  expect shown_advice(tab) == "SONG fits, and leaves 93 words to go on with."
+  expect shown_advice(tab) == "SONG fits, and leaves 94 words to go on with."
   enter_words(tab, "NG-LONE-BONE")
   expect shown_advice(tab) == "The Alto is out of breath and must change. 67 words would fit."
   expect tab.texts(css(".exhausted .name")) == ["Alto"] and tab.is_visible("No breath")
+}
+
+test "FAVE can be sung, and How to play counts the words" {
+  tab = open_game()
+  enter_words(tab, "SANE-FAVE")
+  expect shown_word(tab) == "FAVE" and shown_breaths(tab) == [3, 2, 3, 2]
+  expect shown_echoes(tab) == "G2 I2 N3 S3"
+  tab.click("How to play")
+  expect tab.has_text(css("dialog"), "The choir knows 2,409 words.")
 }
 
 test "Enter presses the button that has the focus, unless there's a word to sing" {

@@ -21,6 +21,12 @@ test "only real words are listed" {
   expect not word("SNIG").is_listed()
 }
 
+test "the words that the owner asked for are listed" {
+  asked = "CAMO DANG DINO DISS FAVE FRAT JEEZ KINS LEIS LUXE MAXI MEDS MOSH NOOB OAKY ROTI TIKI "
+    + "VLOG WACK WIFI WUSS ZAGS"
+  for text in asked.words() { expect word(text).is_listed() }
+}
+
 test "distance compares letters by their place" {
   expect word("SALT").distance(word("SALT")) == 0
   expect word("SALT").distance(word("SLAT")) == 2
