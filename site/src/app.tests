@@ -34,6 +34,57 @@ test "the arrow keys pick a singer, and Escape starts the word again" {
   expect shown_word(tab) == "SING"
 }
 
+test "a word that's typed over a full draft is the one that's sung" {
+  tab = open_game()
+  enter_words(tab, "RING-KING")
+  type_letters(tab, "WING")
+  enter_words(tab, "LONG")
+  expect shown_word(tab) == "LONG" and shown_breaths(tab) == [3, 3, 0, 0]
+  expect shown_echoes(tab) == "I3 K3 R2 S1" and tab.is_visible("Sing")
+}
+
+test "a full draft starts again on either keyboard" {
+  tab = open_game()
+  if each(true, false) {
+    enter_words(tab, "SINXSANE")
+  } else {
+    for letter in "SINXSANE".chars { tab.click("{letter}") }
+    tab.click("Sing")
+  }
+
+  expect shown_word(tab) == "SANE" and shown_breaths(tab) == [2, 3, 2, 3]
+  expect shown_echoes(tab) == "G3 I3"
+}
+
+test "a hint is a full draft, even if a singer was picked before it" {
+  tab = open_game()
+  if each(true, false) { tab.press("right") }
+  tab.click("Hint")
+  enter_words(tab, "SONG")
+  expect shown_word(tab) == "SONG" and shown_breaths(tab) == [2, 3, 2, 2]
+}
+
+test "Backspace mends the last letter of a full draft" {
+  tab = open_game()
+  type_letters(tab, "SINX")
+  tab.press("backspace")
+  enter_words(tab, "K")
+  expect heard_words() == "SING-SINK"
+}
+
+test "picking a singer changes just that letter of a full draft" {
+  tab = open_game()
+  type_letters(tab, "SANE")
+  if each(true, false) {
+    tab.click("Tenor: A, breath 3 of 3")
+  } else {
+    for _ in 0..2 { tab.press("left") }
+  }
+
+  enter_words(tab, "I")
+  expect heard_words() == "SING-SINE"
+}
+
 test "a refused word costs nothing, and the page says why it was refused" {
   (word, reason) = each(
     ("BONE", "Give one or two singers a new letter first."),
