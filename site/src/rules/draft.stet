@@ -8,6 +8,8 @@ pub type Draft { letters: [Letter?; 4], pub readonly cursor: Singer }
 pub fn Draft.new() -> Draft { Draft { letters: [none; 4], cursor: :bass } }
 
 pub fn Draft.of(word: Word) -> Draft {
+  claim every held: Word { result.over(held) == word }
+
   var draft = Draft()
   for letter in word.letters { draft.write(letter) }
   draft
@@ -16,6 +18,12 @@ pub fn Draft.of(word: Word) -> Draft {
 pub fn Draft.letter(self, singer: Singer) -> Letter? { @letters[Int(singer)] }
 
 pub fn Draft.is_empty(self) -> Bool { @letters.all(letter => letter is none) }
+
+fn Draft.is_full(self) -> Bool {
+  claim result == every at in 0..4 { @letters[at] is not none }
+
+  @letters.all(letter => letter is not none)
+}
 
 // Until the last singer has a letter, the player may be halfway through typing a word.
 pub fn Draft.is_finished(self) -> Bool { @letter(:soprano) is not none }
@@ -43,4 +51,23 @@ pub fn Draft.write(edit self, letter: Letter) {
 pub fn Draft.erase(edit self) {
   if @letter(@cursor) is none { @move(-1) }
   @letters[Int(@cursor)] = none
+}
+
+spec fn after_letter(draft: Draft, letter: Letter) -> Draft {
+  var typed = draft
+  typed.write(letter)
+  typed
+}
+
+spec fn after_word(draft: Draft, word: Word) -> Draft {
+  var typed = draft
+  for letter in word.letters { typed.write(letter) }
+  typed
+}
+
+// Whether a letter or a hint filled the draft, the next four letters are the word that's offered.
+pub proof fn types_over(draft: Draft, last: Letter, hint: Word, word: Word, held: Word) {
+  spec filled = after_letter(draft, last)
+  claim if filled.is_full() { after_word(filled, word).over(held) == word }
+  claim after_word(Draft.of(hint), word).over(held) == word
 }

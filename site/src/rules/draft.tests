@@ -25,3 +25,57 @@ test "erasing takes back one letter at a time, and stops at the first" {
   expect typed_over_sing("LO<") == "LING"
   expect typed_over_sing("LO<<<<K") == "KING"
 }
+
+type Step = letter(Letter) | whole_word(Word) | hint(Word) | pick(Singer) | left | right | erase
+
+// The rules of typing, with a space for each singer who hasn't been given a letter.
+data Model { shown: List<u8> = [' ', ' ', ' ', ' '], at: Int = 0, has_picked: Bool = false }
+
+fn Model.type_letter(edit self, letter: u8) {
+  if not @shown.has(' ') and not @has_picked { self = Model {} }
+  @shown[@at] = letter
+  @at = min(@at + 1, 3)
+  @has_picked = false
+}
+
+fn Model.pick(edit self, at: Int) {
+  @at = at.clamp(0, 3)
+  @has_picked = true
+}
+
+test "any keys build the draft that a plain model does" (steps: List<Step>) {
+  var draft = Draft(), model = Model {}
+  for step in steps {
+    match step {
+      :letter(letter) => {
+        draft.write(letter)
+        model.type_letter(letter)
+      }
+      :whole_word(typed) => for letter in typed.letters {
+        draft.write(letter)
+        model.type_letter(letter)
+      }
+      :hint(hinted) => {
+        draft = Draft.of(hinted)
+        model = Model { shown: concat([hinted.text()]), at: 3 }
+      }
+      :pick(singer) => {
+        draft.select(singer)
+        model.pick(Int(singer))
+      }
+      :left | :right => {
+        places = if step is :left { -1 } else { 1 }
+        draft.move(places)
+        model.pick(model.at + places)
+      }
+      :erase => {
+        draft.erase()
+        if model.shown[model.at] == ' ' { model.at = max(model.at - 1, 0) }
+        model.shown[model.at] = ' '
+      }
+    }
+
+    expect Singer.all.map(singer => u8(draft.letter(singer) else ' ')) == model.shown
+    expect Int(draft.cursor) == model.at
+  }
+}
