@@ -16,10 +16,9 @@ It's written in Stet, whose pages are experimental. It has only been tried in Ch
 
 The brief doesn't settle these.
 
-- **Should typing over a full word start it again?** A fifth letter replaces the fourth. So typing
-  SINX and then BONE, with no Escape between, shows SINE, and Enter sings that. The same happens
-  after a hint. Starting again at the Bass would suit typists, but a slip in the last letter would
-  then need Backspace.
+- **Should four letters after picking a singer be a whole word?** Over a full draft, the first
+  replaces just that singer's letter, so it's the second that starts again at the Bass. Typing WING,
+  picking the Bass and typing LONG shows ONG and the Soprano's held letter.
 - **Should Enter always sing a word that's been started?** It does, even when Tab has taken the
   focus to a button such as Erase, and a turn can't be undone. Space presses the button. Otherwise,
   typing a word and Enter would press whichever button was last clicked.
@@ -31,6 +30,9 @@ singers, Backspace and Escape take letters back, and ? gives a hint. Beside the 
 written out as it grows. You can replay it from the start or from any turn, download its first ten
 minutes as a WAV file, or copy a link that plays it. The game and your best score stay in the browser.
 Only one song is kept, so a new song asks before it replaces one, even one that has ended.
+
+Once all four singers have been given a letter, by typing or by a hint, the next letter starts a new
+word at the Bass. If you've picked a singer since, it replaces just that singer's letter.
 
 ## The rules
 
@@ -60,6 +62,8 @@ These hold for every game, including one that's read from storage or from a link
 - A word is accepted exactly when it's listed, changes one or two letters, has no echoing letter and
   relieves every exhausted singer. The one exception is the held chord, which is accepted exactly
   when no word is and everyone has breath.
+- Once a letter or a hint has filled the draft, four more letters make just that word. A letter for
+  a singer who has been picked changes nobody else's.
 - When the page offers a word, it saves one more turn with just that word if it's accepted, and
   nothing if it's refused. Nothing else is ever saved, except by a hint, a new song or Mute.
 - A new song replaces one that has a turn in it only after the player has said yes to a question.
@@ -88,7 +92,7 @@ These hold for every game, including one that's read from storage or from a link
 The proofs stop at these places, and what's beyond each is only tested:
 
 - **The screen.** No proof says what a view draws, or how a sentence is worded.
-- **The page's state.** That keys build the right draft, that `game.sing` offers that draft on the
+- **The page's state.** That each key reaches the draft, that `game.sing` offers that draft on the
   current song, and that `game.save` writes what it's given. The same goes for the list of hints,
   what a new song saves, and the best score.
 - **The sound.** Which bar is played and when, its timing and levels, and all that Web Audio does.

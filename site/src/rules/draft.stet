@@ -3,12 +3,18 @@
 import ./choir { Singer }
 import ./words { Letter, Word }
 
-pub type Draft { letters: [Letter?; 4], pub readonly cursor: Singer }
+pub type Draft {
+  letters: [Letter?; 4],
+  pub readonly cursor: Singer,
+  // Whether the player has picked a singer since the last letter.
+  has_picked: Bool = false,
+}
 
 pub fn Draft.new() -> Draft { Draft { letters: [none; 4], cursor: :bass } }
 
 pub fn Draft.of(word: Word) -> Draft {
-  claim every held: Word { result.over(held) == word }
+  claim every at in 0..4 { result.letters[at] == word.letters[at] }
+  claim not result.has_picked
 
   var draft = Draft()
   for letter in word.letters { draft.write(letter) }
@@ -36,21 +42,33 @@ pub fn Draft.over(self, held: Word) -> Word {
   word
 }
 
-pub fn Draft.select(edit self, singer: Singer) { @cursor = singer }
-
-// The cursor stops at each end.
-pub fn Draft.move(edit self, step: Int) {
-  @cursor = Singer.all.get(Int(@cursor) + step) else @cursor
+pub fn Draft.select(edit self, singer: Singer) {
+  @cursor = singer
+  @has_picked = true
 }
 
+pub fn Draft.move(edit self, step: Int) { @select(@neighbor(step)) }
+
+// The cursor stops at each end.
+fn Draft.neighbor(self, step: Int) -> Singer { Singer.all.get(Int(@cursor) + step) else @cursor }
+
+// A letter after a full draft begins another word, unless it's for a singer who was picked.
 pub fn Draft.write(edit self, letter: Letter) {
+  if @is_full() and not @has_picked { self = Draft() }
   @letters[Int(@cursor)] = letter
-  @move(1)
+  @cursor = @neighbor(1)
+  @has_picked = false
 }
 
 pub fn Draft.erase(edit self) {
-  if @letter(@cursor) is none { @move(-1) }
+  if @letter(@cursor) is none { @cursor = @neighbor(-1) }
   @letters[Int(@cursor)] = none
+}
+
+spec fn after_pick(draft: Draft, singer: Singer) -> Draft {
+  var picked = draft
+  picked.select(singer)
+  picked
 }
 
 spec fn after_letter(draft: Draft, letter: Letter) -> Draft {
@@ -70,4 +88,12 @@ pub proof fn types_over(draft: Draft, last: Letter, hint: Word, word: Word, held
   spec filled = after_letter(draft, last)
   claim if filled.is_full() { after_word(filled, word).over(held) == word }
   claim after_word(Draft.of(hint), word).over(held) == word
+}
+
+// Picking a singer and typing a letter changes that singer's letter, and nobody else's.
+pub proof fn changes_one(draft: Draft, picked: Singer, letter: Letter) {
+  claim every singer: Singer {
+    after_letter(after_pick(draft, picked), letter).letter(singer)
+      == if singer == picked { some(letter) } else { draft.letter(singer) }
+  }
 }

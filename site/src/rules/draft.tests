@@ -17,7 +17,11 @@ test "singers who aren't given a letter keep theirs" {
   expect typed_over_sing("O", first: :tenor) == "SONG"
 }
 
-test "a fifth letter replaces the fourth" { expect typed_over_sing("SINKE") == "SINE" }
+test "a fifth letter starts again at the Bass" { expect typed_over_sing("LOVER") == "RING" }
+
+test "in a draft that isn't full, a letter after the Soprano's replaces it" {
+  expect typed_over_sing("ONKE", first: :tenor) == "SONE"
+}
 
 test "erasing takes back one letter at a time, and stops at the first" {
   expect typed_over_sing("LOVE<") == "LOVG"
