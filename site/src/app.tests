@@ -1,4 +1,4 @@
-import test_tabs { css, open_tab, wait }
+import test_tabs { BrowserTab, css, open_tab, role, wait }
 import ./music/speaker { Speaker }
 import ./helpers {
   FakeSpeaker, dark_keys, heard_words, open_game, shown_advice, shown_breaths, shown_echoes,
@@ -147,6 +147,34 @@ test "Enter presses the button that has the focus, unless there's a word to sing
   expect shown_word(tab) == "RING" and shown_breaths(tab) == [3, 3, 3, 3]
   tab.press("enter")
   expect shown_word(tab) == "RING" and shown_breaths(tab) == [3, 2, 2, 2]
+}
+
+// Presses Tab, or Shift+Tab, until the focus has come round to the button.
+fn tab_to(tab: BrowserTab, button: Str, key: Str = "tab") {
+  for _ in 0..60 {
+    tab.press(key)
+    if tab.is_focused(role(:button, button)) { return }
+  }
+
+  panic("Tab doesn't reach that button")
+}
+
+test "Enter on Erase erases, if Tab took the focus there, until a letter is typed" {
+  tab = open_game()
+  type_letters(tab, "SANE")
+  tab_to(tab, "Erase", key: each("tab", "shift+tab"))
+  tab.press("enter")
+  expect shown_word(tab) == "SANG" and heard_words() == "SING"
+  enter_words(tab, "K")
+  expect heard_words() == "SING-SANK"
+}
+
+test "Enter on How to play opens it, and the draft waits" {
+  tab = open_game()
+  type_letters(tab, "SONG")
+  tab_to(tab, "How to play")
+  tab.press("enter")
+  expect tab.is_visible("Back to the choir") and heard_words() == "SING"
 }
 
 test "holding Enter down sings once, and doesn't complain" {
