@@ -177,6 +177,101 @@ test "Enter on How to play opens it, and the draft waits" {
   expect tab.is_visible("Back to the choir") and heard_words() == "SING"
 }
 
+// The page leaves Space to the browser, so it does just what the button says.
+test "Enter on any button that Tab has reached does what Space does" {
+  set_time_limit(5m)
+  (tab, twin) = (open_tab("/"), open_tab("/", browser: "twin"))
+  nth = each(0..41)
+  for (player, key) in [(tab, "enter"), (twin, "space")] {
+    enter_words(player, "RING")
+    type_letters(player, "RANG")
+    expect player.count(css("button")) == 41
+    player.focus(role(:button, "How to play"))
+    player.press("shift+tab")
+    for _ in 0..nth { player.press("tab") }
+    player.press(key)
+  }
+
+  expect tab.screen() == twin.screen()
+}
+
+// Each of these leaves a draft that could be sung.
+type Step = tab | shift_tab | word | hint | click_hint | click_mute
+
+test "Enter sings a draft, unless Tab has placed the focus since the last typed letter" (
+  steps: [Step; 5],
+) {
+  set_time_limit(5m)
+  tab = open_game()
+  tab.click("Hint")
+  var is_tabbed = false
+  for step in steps {
+    match step {
+      :tab | :shift_tab => {
+        tab.press(if step is :tab { "tab" } else { "shift+tab" })
+        is_tabbed = true
+      }
+      :word => {
+        type_letters(tab, "SONG")
+        is_tabbed = false
+      }
+      :hint => tab.press("?")
+      :click_hint | :click_mute => {
+        button = role(:button, if step is :click_hint { "Hint" } else { "Mute" })
+        is_tabbed = is_tabbed and tab.is_focused(button)
+        tab.click(button)
+      }
+    }
+  }
+
+  is_for_button = is_tabbed and tab.count(css("button:focus:not(.sing)")) == 1
+  tab.press("enter")
+  expect tab.count(css(".bar")) == if is_for_button { 1 } else { 2 }
+}
+
+test "however a dialog is closed, Enter then goes by how the focus came to its button" {
+  (is_opened_by_tab, is_closed_by_tab) = (each(true, false), each(true, false))
+  tab = open_game()
+  type_letters(tab, "SONG")
+  for (button, is_by_tab) in [
+    ("How to play", is_opened_by_tab),
+    ("Back to the choir", is_closed_by_tab),
+  ] {
+    if is_by_tab {
+      tab_to(tab, button)
+      tab.press("enter")
+    } else {
+      tab.click(role(:button, button))
+    }
+  }
+
+  tab.press("enter")
+  expect tab.is_visible("Back to the choir") == is_opened_by_tab
+  expect heard_words() == if is_opened_by_tab { "SING" } else { "SING-SONG" }
+}
+
+test "Enter needn't wait for Tab to be let go" {
+  tab = open_game()
+  type_letters(tab, "SANE")
+  tab.click("Mute")
+  tab.key_down("tab")
+  tab.press("enter")
+  expect tab.is_visible("Back to the choir") and tab.count(css(".bar")) == 1
+}
+
+test "Enter presses a button that Tab has reached from outside the page" {
+  tab = open_game()
+  tab.click("Mute")
+  tab.key_down("tab")
+  type_letters(tab, "SANE")
+
+  // This is all that the page hears of such a Tab.
+  tab.focus("Erase")
+  tab.key_up("tab")
+  tab.press("enter")
+  expect shown_word(tab) == "SANG" and tab.count(css(".bar")) == 1
+}
+
 test "holding Enter down sings once, and doesn't complain" {
   tab = open_game()
   type_letters(tab, "R")
