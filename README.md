@@ -14,14 +14,9 @@ It's written in Stet, whose pages are experimental. It has only been tried in Ch
 
 ## Questions for the owner
 
-The brief doesn't settle these.
-
 - **Should four letters after picking a singer be a whole word?** Over a full draft, the first
   replaces just that singer's letter, so it's the second that starts again at the Bass. Typing WING,
   picking the Bass and typing LONG shows ONG and the Soprano's held letter.
-- **Should Enter always sing a word that's been started?** It does, even when Tab has taken the
-  focus to a button such as Erase, and a turn can't be undone. Space presses the button. Otherwise,
-  typing a word and Enter would press whichever button was last clicked.
 
 ## Playing
 
@@ -33,6 +28,10 @@ Only one song is kept, so a new song asks before it replaces one, even one that 
 
 Once all four singers have been given a letter, by typing or by a hint, the next letter starts a new
 word at the Bass. If you've picked a singer since, it replaces just that singer's letter.
+
+If Tab has taken the focus to a button since you last typed a letter, Enter presses that button.
+Otherwise it sings the word that you've started, whichever button was last clicked. A click that
+takes the focus away from a button undoes the Tab, unless it's in a dialog.
 
 ## The rules
 
@@ -128,6 +127,7 @@ the saved text in the browser under "dome.game.unread".
 | rules/ | Words, turns, hours, songs, the half-typed word and hints. None of it knows about the page. promises.stet has the proofs that span many turns |
 | music/ | Harmony and the score, which depend only on the words, and the synthesizer that sings them |
 | game.stet, advice.stet | The game in progress, and the sentence under the choir |
+| focus.stet | Whether Tab put the focus where it is, which Enter goes by |
 | performance.stet, sharing.stet | What's seen and heard now, replays, links and downloads |
 | views/, app.stet | The drawing, the layout and the keys |
 

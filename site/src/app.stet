@@ -3,6 +3,7 @@ import site
 import widgets/dialog
 import widgets/toasts
 import widgets/tooltips
+import ./focus
 import ./game
 import ./music/speaker { Speaker, WebSpeaker }
 import ./performance
@@ -26,14 +27,14 @@ claim never uses Storage.set except [game.save, performance.toggle_mute]
 claim before game.start_over() { dialog.confirm returned true or game.song.turns.size == 1 }
 
 fn press(event: KeyEvent) {
+  focus.follow_key(event)
   if event.key == "Escape" and performance.is_replaying { return performance.stop_replay() }
   if event.ctrl or event.meta or event.alt or not performance.takes_input { return }
+
+  // Enter is left to the button that has the focus if Tab went there, or there's no word to sing.
+  is_for_button = not event.target_is_self and (focus.is_tabbed or game.draft.is_empty())
   match event.key {
-    // With no word to sing, Enter is left to the button that has the focus.
-    "Enter" if not game.draft.is_empty() or event.target_is_self => if performance.is_singing
-        and not event.repeat {
-      game.sing()
-    }
+    "Enter" if not is_for_button => if performance.is_singing and not event.repeat { game.sing() }
     "Backspace" => game.erase()
     "?" => game.take_hint()
     "Escape" => game.clear_draft()
@@ -66,6 +67,8 @@ view Page() {
     class="page dark {performance.turn.hour().name}"
     role="presentation"
     on.keydown={press(event)}
+    on.keyup={focus.follow_release(event)}
+    on.mousedown={focus.follow_pointer()}
     on.click={performance.keep_awake()}
   >
     <Masthead/>

@@ -139,7 +139,7 @@ test "FAVE can be sung, and How to play counts the words" {
   expect tab.has_text(css("dialog"), "The choir knows 2,409 words.")
 }
 
-test "Enter presses the button that has the focus, unless there's a word to sing" {
+test "without Tab, Enter presses the button that has the focus only if there's no word to sing" {
   tab = open_game()
   tab.press("enter")
   expect shown_advice(tab) == "Give one or two singers a new letter first."
