@@ -427,3 +427,26 @@ test "the page fits each size of screen, with nothing on top of anything else" {
     }
   }
 }
+
+test "a phone shows all of the game at once, even when it can't be saved" {
+  set_time_limit(120s)
+  (width, height) = each((320, 568), (390, 760), (844, 390))
+  tab = open_tab("/")
+  tab.resize(width, height)
+  tab.set_storage_full(true)
+  tab.click("Begin singing")
+  for key in ["B", "I", "N", "S", "Sing", "B", "A", "S", "S", "Sing"] { tab.click(key) }
+  wait(2s)
+  expect shown_echoes(tab) == "G2 I3 N3" and shown_breaths(tab) == [2, 3, 3, 2]
+  expect tab.is_visible("Your changes couldn't be saved on this device.")
+
+  // A click scrolls to its button if it has to, which would take the title out of the window.
+  notice = tab.bounding_box(role(:alert))
+  for part in ["h1", ".echo text", ".singer", ".advice", ".key"] {
+    for box in tab.bounding_boxes(css(part)) {
+      expect box.x >= 0.0 and box.x + box.width <= F64(width)
+      expect box.y >= 0.0 and box.y + box.height <= F64(height)
+      expect not notice.overlaps(box)
+    }
+  }
+}
