@@ -5,13 +5,7 @@ import sys
 
 sys.dont_write_bytecode = True
 from chromium import blank_tab, expect
-
-# This fills all sixteen of the dome's places with its last word.
-NIGHT = (
-    "SING-LINE-LONE-LORE-LARK-DARK-DUSK-DUST-MOST-MELT-BELL-BALE-RARE-CARE-CURE-CUES-SEES-TEES-"
-    "TEST-MIST-MASS-MANS-BANS-BARN-BORN-BONE-TONE-FINE-KIND-WILD-HILL-HALL-HARP-PARS-POTS-VOTE-"
-    "NOTE-DOME-DEMO-DELL-WILL-WICK-WIRY-FURY-VARY-TARS-NABS-HAGS-HOPS-HOME"
-)
+from songs import NIGHT
 
 # Takes pictures of the page as it is, without some elements, and with only those in white. For each
 # element it gives the area of its ink, and whether nine tenths of that stands out from what's behind

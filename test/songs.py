@@ -1,0 +1,11 @@
+"""Songs that the scripts in this folder open."""
+
+# This fills all sixteen of the dome's places with its last word.
+NIGHT = (
+    "SING-LINE-LONE-LORE-LARK-DARK-DUSK-DUST-MOST-MELT-BELL-BALE-RARE-CARE-CURE-CUES-SEES-TEES-"
+    "TEST-MIST-MASS-MANS-BANS-BARN-BORN-BONE-TONE-FINE-KIND-WILD-HILL-HALL-HARP-PARS-POTS-VOTE-"
+    "NOTE-DOME-DEMO-DELL-WILL-WICK-WIRY-FURY-VARY-TARS-NABS-HAGS-HOPS-HOME"
+)
+
+# After this, the echoes block every word although nobody is exhausted.
+DEAD_END = "SING-BINS-BASS-BALL-DOLL-DORM-DODO-UNDO-INTO-INKY-IFFY"
