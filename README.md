@@ -33,6 +33,10 @@ If Tab has taken the focus to a button since you last typed a letter, Enter pres
 Otherwise it sings the word that you've started, whichever button was last clicked. A click that
 takes the focus away from a button undoes the Tab, unless it's in a dialog.
 
+On a phone, the echoes, the singers, the advice and the keys are all in view together, side by side if
+it's held sideways. Notices are at the top, and never on a key. There's room for the newest two
+toasts, or for one beside a notice, and upright a toast takes the place of the hour's banner.
+
 ## The rules
 
 - A turn changes one or two letters, and makes one of the 2,409 listed words.
@@ -104,6 +108,9 @@ The proofs stop at these places, and what's beyond each is only tested:
   compared with a plain model that works from the words alone, both in the rules and on the page.
 - That the word, the breaths and up to sixteen echoes can really be seen, by their pixels, at Vespers
   and at Dawn in three sizes of window, and in high-contrast themes (test/seeing.py).
+- That in eight sizes of window from 320 by 568 up, with a failed save, toasts and the hour's banner,
+  all that's needed for play is in view and uncovered, no text is under 10 pixels or runs into other
+  text, and no key is under 24 by 32. No real phone has been tried (test/reaching.py).
 - What a player hears, measured on its way to the speakers: the chord and its changes, an echo, a
   replay, and that Mute silences everything within a quarter of a second (test/hearing.py).
 - That the downloaded sound has the score's notes at their times, a breath for just the singers who
@@ -133,5 +140,5 @@ the saved text in the browser under "dome.game.unread".
 
 The page keeps its own colors in a high-contrast theme, since the dome behind everything is dark.
 
-It uses Stet's look, icons, dialogs, toasts and tooltips. It leaves widgets/shortcuts, because the
+It uses Stet's look, icons, dialogs, notices, toasts and tooltips. It leaves widgets/shortcuts, because the
 keys here are mostly letters being typed, and not commands to list in a palette.

@@ -11,7 +11,10 @@
   --alarm: #ff9d8a;
   --pane: rgb(10 8 22 / 0.62);
   --key-height: clamp(2.3rem, 5.4vh, 3rem);
+  --advice-height: 3.3rem;
   --singer-width: clamp(5rem, 15vh, 10.5rem);
+  --toast-height: 2.5rem;
+  --toast-room: 0rem;
 
   /* A high-contrast theme would empty the breath meters, and put dark buttons on the dark dome. */
   forced-color-adjust: none;
@@ -20,6 +23,37 @@
 body { background: #0c0b16; color: var(--ink); }
 
 dialog, .toast { background: #1a162c; color: var(--ink); }
+
+/* Toasts keep clear of the keys. On a large screen, they're in the written song's column. */
+.toasts { width: 14.5rem; }
+
+/* On a small one they're at the top, where the page makes room for two, or for one and a notice. */
+@media (width < 66rem) {
+  .toasts { --toasts-inset: 0 auto auto 0.6rem; width: min(100% - 1.2rem, 26rem); }
+
+  .toast {
+    align-items: center;
+    min-height: calc(var(--toast-height) - 4px);
+    margin: 4px 0 0;
+    padding-block: 0;
+    font: 0.8rem/1.15 var(--font-sans);
+  }
+
+  .toast:nth-last-child(n + 3), .page:has(.notices [role]) .toast:not(:last-child) { display: none; }
+  .page:has(.toast) { --toast-room: var(--toast-height); }
+  .page:has(.toast + .toast):not(:has(.notices [role])) { --toast-room: calc(2 * var(--toast-height)); }
+}
+
+/* A small phone, held upright. */
+@media (width < 34rem) and (height < 40rem) {
+  :root { --advice-height: 2.6rem; --singer-width: 4.2rem; }
+}
+
+/* A phone that's held sideways. */
+@media (width < 66rem) and (height < 34rem) and (orientation: landscape) {
+  :root { --key-height: clamp(2.3rem, 12vh, 3rem); }
+  .toasts { width: 45%; }
+}
 
 /* Each voice has one color, wherever it's drawn. */
 .bass { --voice: #8f9dff; }

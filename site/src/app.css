@@ -3,7 +3,7 @@
   isolation: isolate;
   overflow: clip;
   display: grid;
-  grid-template: "masthead" 3rem "hours" 2rem "stage" minmax(calc(100svh - 5rem), auto) "sheet" auto / minmax(0, 1fr);
+  grid-template: "screen" auto "sheet" auto / minmax(0, 1fr);
   padding-inline: 0.6rem;
   color: var(--ink);
 }
@@ -14,7 +14,15 @@
   position: absolute;
   z-index: -1;
   inset: 0;
-  background: linear-gradient(#0c0b16 2rem, transparent 10rem 52svh, #0c0b16 86svh);
+  background: linear-gradient(#0c0b16 calc(2rem + var(--toast-room)), transparent 10rem 52svh, #0c0b16 86svh);
+}
+
+/* All that's needed for play fits the window, and the dome has whatever height is left. */
+.screen {
+  display: grid;
+  grid-template: "masthead" 2.75rem "hours" auto "stage" 1fr / minmax(0, 1fr);
+  min-height: 100svh;
+  padding-top: var(--toast-room);
 }
 
 main {
@@ -22,7 +30,55 @@ main {
   display: flex;
   flex-direction: column;
   align-items: center;
-  padding-bottom: 0.7rem;
+  padding-bottom: clamp(0.35rem, 2vw, 0.7rem);
+}
+
+.notices { grid-area: notices; width: min(100%, 34rem); }
+
+.notices :global([role]) {
+  display: flex;
+  align-items: center;
+  justify-content: space-between;
+  gap: 0.5rem;
+  margin: 0.25rem 0 0;
+  padding-left: 0.6rem;
+  border: 1px solid var(--alarm);
+  border-radius: 8px;
+  background: #1a162c;
+  font: 0.8rem/1.15 var(--font-sans);
+}
+
+.notices :global(button) {
+  flex: none;
+  min-height: 2rem;
+  border: 0;
+  background: none;
+  box-shadow: none;
+  color: var(--gold);
+  font: inherit;
+}
+
+/* A phone that's held sideways has the choir on the left, and the keys on the right. */
+@media (width < 66rem) and (height < 34rem) and (orientation: landscape) {
+  .screen {
+    grid-template:
+      "dome masthead" 2.75rem
+      "dome hours" auto
+      "dome notices" auto
+      "dome panel" 1fr
+      "singers panel" auto
+      / minmax(0, 1fr) minmax(0, 1.1fr);
+    column-gap: 1rem;
+    padding-block: 0 0.5rem;
+  }
+
+  main { display: contents; }
+
+  .page::after {
+    background:
+      linear-gradient(transparent 55svh, #0c0b16 95svh),
+      linear-gradient(to right, transparent 46%, rgb(12 11 22 / 0.85) 56%);
+  }
 }
 
 @media (width >= 66rem) {
@@ -33,5 +89,6 @@ main {
   }
 
   .page::after { background: linear-gradient(transparent 52%, #0c0b16 86%); }
+  .screen { display: contents; }
   main { margin-block: -1rem; }
 }

@@ -1,4 +1,5 @@
 // The page's layout, and its keys.
+import notices { Notices }
 import site
 import widgets/dialog
 import widgets/toasts
@@ -71,18 +72,22 @@ view Page() {
     on.mousedown={focus.follow_pointer()}
     on.click={performance.keep_awake()}
   >
-    <Masthead/>
-    <Hours turn={performance.turn} shows_score={not performance.is_guest}/>
-    <main>
-      <Dome echoes={@choir.echoes()} hour={performance.turn.hour()}/>
-      <Singers
-        choir={@choir}
-        draft={if @shows_draft { game.draft } else { none }}
-        is_singing={performance.is_singing}
-        on.pick={game.select(value)}
-      />
-      <Panel/>
-    </main>
+    <div class="screen">
+      <Masthead/>
+      <Hours turn={performance.turn} shows_score={not performance.is_guest}/>
+      <main>
+        // Stet would put these at the foot of the window, on top of the keys.
+        <div class="notices"><Notices/><Notices status/></div>
+        <Dome echoes={@choir.echoes()} hour={performance.turn.hour()}/>
+        <Singers
+          choir={@choir}
+          draft={if @shows_draft { game.draft } else { none }}
+          is_singing={performance.is_singing}
+          on.pick={game.select(value)}
+        />
+        <Panel/>
+      </main>
+    </div>
     <Sheet/>
     <dialog.ConfirmDialog/>
     <toasts.ToastList/>

@@ -1,11 +1,13 @@
 .dome {
-  position: relative;
-  z-index: -1;
-  flex: 1 0 11rem;
+  grid-area: dome;
+  display: flex;
+  flex-direction: column;
+  flex: 1 0 5rem;
   width: 100%;
   pointer-events: none;
 }
 
+.vault { position: relative; z-index: -1; flex: 1; }
 svg { position: absolute; inset: 0; width: 100%; height: 100%; overflow: visible; }
 
 /* The page sets these colors by the hour. */
@@ -32,13 +34,12 @@ stop, .wall, .stars { transition: stop-color 4s, fill 4s, opacity 4s; }
   animation: rise 1.5s ease-out;
 }
 
-.turns { font: 600 16px var(--font-sans); }
+.turns { font: 600 18px var(--font-sans); }
 .drift { animation: drift 7s ease-in-out infinite; }
 .ripple { fill: none; stroke: var(--echo); opacity: 0; animation: ripple 4s ease-out infinite; }
 
 /* Each hour is announced as it begins. */
 .herald {
-  position: relative;
   width: fit-content;
   margin: 0.3rem auto;
   padding: 0.4rem 1.2rem;
@@ -55,7 +56,24 @@ stop, .wall, .stars { transition: stop-color 4s, fill 4s, opacity 4s; }
 @keyframes drift { 50% { translate: 5px -6px; } }
 @keyframes ripple { 0% { scale: 0.55; } 25% { opacity: 0.4; } 100% { scale: 1.2; opacity: 0; } }
 
-@media (width < 34rem) {
+@media (width < 34rem), (width < 66rem) and (height < 34rem) {
+  /* No echo floats as high as the oculus, so a short dome gives that up before its echoes shrink. */
+  svg { top: auto; height: 135%; }
   .echo { font-size: 50px; }
-  .turns { font-size: 22px; translate: 4px 2px; }
+  .turns { font-size: 24px; translate: 5px 2px; }
+  .herald { margin-block: 0.2rem 0; padding: 0.1rem 0.8rem; font-size: 0.9rem; }
+}
+
+/* A toast has the room that the banner would. */
+@media (width < 34rem) {
+  :global(.page:has(.toast)) .herald { display: none; }
+}
+
+@media (width < 66rem) and (height < 34rem) and (orientation: landscape) {
+  .dome { padding-top: var(--toast-room); }
+}
+
+/* A large dome has room for the banner above its echoes. */
+@media (width >= 66rem) {
+  [role="status"] { height: 0; }
 }

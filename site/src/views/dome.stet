@@ -5,36 +5,38 @@ import ./vault
 
 pub view Dome(echoes: [Echo], hour: Hour) {
   <div class="dome">
-    <svg
-      class="masonry"
-      viewBox="0 0 {vault.width} {vault.height}"
-      preserveAspectRatio="xMidYMax"
-      aria-hidden="true"
-    >
-      <Wall/>
-      <Ceiling/>
-      <Oculus/>
-    </svg>
-    <svg
-      viewBox="0 0 {vault.width} {vault.height}"
-      preserveAspectRatio="xMidYMax"
-      role="img"
-      aria-label={describe(echoes)}
-    >
-      <radialGradient id="mist">
-        <stop offset="0.3" stop-color="#20346e" stop-opacity="0.7"/>
-        <stop offset="0.72" stop-color="#6f9bea" stop-opacity="0.22"/>
-        <stop offset="1" stop-color="#9cc4ff" stop-opacity="0"/>
-      </radialGradient>
-      for at, echo in echoes {
-        <FloatingLetter
-          echo={echo}
-          is_second={echoes[..at].any(other => other.turns_left == echo.turns_left)}
-        />
-      }
-    </svg>
     <div role="status">
       if hour != :vespers { <Herald key={hour.name} hour={hour}/> }
+    </div>
+    <div class="vault">
+      <svg
+        class="masonry"
+        viewBox="0 0 {vault.width} {vault.height}"
+        preserveAspectRatio="xMidYMax"
+        aria-hidden="true"
+      >
+        <Wall/>
+        <Ceiling/>
+        <Oculus/>
+      </svg>
+      <svg
+        viewBox="0 0 {vault.width} {vault.height}"
+        preserveAspectRatio="xMidYMax"
+        role="img"
+        aria-label={describe(echoes)}
+      >
+        <radialGradient id="mist">
+          <stop offset="0.3" stop-color="#20346e" stop-opacity="0.7"/>
+          <stop offset="0.72" stop-color="#6f9bea" stop-opacity="0.22"/>
+          <stop offset="1" stop-color="#9cc4ff" stop-opacity="0"/>
+        </radialGradient>
+        for at, echo in echoes {
+          <FloatingLetter
+            echo={echo}
+            is_second={echoes[..at].any(other => other.turns_left == echo.turns_left)}
+          />
+        }
+      </svg>
     </div>
   </div>
 }

@@ -14,8 +14,8 @@ li[aria-current="true"] { color: var(--gold); }
 .track { display: block; height: 3px; border-radius: 2px; background: rgb(255 240 215 / 0.16); }
 .track i { display: block; height: 100%; border-radius: 2px; background: var(--gold); transition: width 1s; }
 
-p { margin: 0; font: italic 0.95rem var(--font-heading); }
-dl { display: flex; gap: 0.9rem; margin: 0; }
+p { margin: 0; font: italic clamp(0.85rem, 4vw, 0.95rem) var(--font-heading); }
+dl { display: flex; gap: clamp(0.5rem, 3vw, 0.9rem); margin: 0; }
 dl div { display: flex; align-items: baseline; gap: 0.35rem; }
 dt { color: var(--faint); font-size: 0.7rem; letter-spacing: 0.12em; text-transform: uppercase; }
 dd { margin: 0; font: 1.1rem/1 var(--font-heading); }

@@ -57,3 +57,9 @@
 @media (hover: hover) {
   .key:hover:not(.echoing, .ready) { background: rgb(255 240 215 / 0.24); }
 }
+
+/* A narrow key has no room for the count beside its letter. */
+@media (width < 34rem), (width < 66rem) and (height < 34rem) {
+  .echoing { padding-top: 0.55rem; line-height: 1; }
+  .echoing small { top: 1px; right: 2px; }
+}

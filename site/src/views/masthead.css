@@ -1,6 +1,6 @@
 header { grid-area: masthead; display: flex; align-items: center; justify-content: space-between; }
-h1 { margin: 0; font: 1.15rem/1.05 var(--font-heading); letter-spacing: 0; white-space: nowrap; }
-h1 span { color: var(--gold); font-style: italic; }
+h1 { margin: 0; font: 1.15rem/1.05 var(--font-heading); letter-spacing: 0; }
+h1 span { color: var(--gold); font-style: italic; white-space: nowrap; }
 .tools { display: flex; gap: 2px; }
 .tools button { color: var(--ink); }
 

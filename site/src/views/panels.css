@@ -1,11 +1,12 @@
 /* Every panel is as tall as the keyboard's, so that the choir stays still when it changes. */
 .panel {
+  grid-area: panel;
   display: flex;
   flex-direction: column;
   align-items: center;
   justify-content: center;
   width: min(100%, 36rem);
-  min-height: calc(3 * var(--key-height) + 4.2rem);
+  min-height: calc(3 * var(--key-height) + var(--advice-height) + 0.9rem);
   text-align: center;
 }
 
@@ -16,10 +17,14 @@ button { min-height: 2.6rem; padding-inline: 1.1rem; }
 .advice {
   display: grid;
   place-items: center;
-  min-height: 3.3rem;
+  min-height: var(--advice-height);
   margin: 0;
   font: italic clamp(1rem, 4vw, 1.15rem)/1.2 var(--font-heading);
 }
 
 .advice.ready { color: var(--gold); }
 .advice.urgent, .advice.refused { color: var(--alarm); }
+
+@media (width < 66rem) and (height < 34rem) and (orientation: landscape) {
+  .panel { place-self: end center; }
+}

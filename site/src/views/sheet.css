@@ -52,6 +52,11 @@ small { color: var(--faint); font-size: 0.68rem; text-align: right; }
 svg { width: 100%; height: 30px; }
 path { fill: none; stroke: var(--voice); stroke-width: 2; vector-effect: non-scaling-stroke; }
 
+/* Where the toasts are above the keys, the page can't scroll far enough for them to meet. */
+@media (height >= 34rem), (orientation: portrait) {
+  aside { max-height: min(26rem, 100svh - 3 * var(--key-height) - 2 * var(--toast-height) - 3.5rem); }
+}
+
 @media (width >= 66rem) {
   aside { align-self: start; max-height: 100%; margin: 0; background: var(--pane); }
 }

@@ -1,4 +1,5 @@
 .singers {
+  grid-area: singers;
   display: grid;
   grid-template-columns: repeat(4, minmax(0, var(--singer-width)));
   gap: clamp(2px, 1.5vw, 18px);
