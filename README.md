@@ -83,7 +83,7 @@ These hold for every game, including one that's read from storage or from a link
 - The game is over exactly when a singer is exhausted and no word can be sung. Until then there's
   always a turn to take.
 - A hint is a legal word, and there is one whenever any word is legal. Taking it leaves the song's
-  turns as they were.
+  turns as they were, and the list of hints that it saves has that word and all the earlier ones.
 - Every song reads back from its text as the same song, and any other text gives just the words that
   it spells, or no song. Reading a song, choosing a hint, advising on a draft and composing the
   music never panic.
@@ -96,8 +96,8 @@ The proofs stop at these places, and what's beyond each is only tested:
 
 - **The screen.** No proof says what a view draws, or how a sentence is worded.
 - **The page's state.** That each key reaches the draft, that `game.sing` offers that draft on the
-  current song, and that `game.save` writes what it's given. The same goes for the list of hints,
-  what a new song saves, and the best score.
+  current song, and that `game.save` writes what it's given. The same goes for
+  when a hint is saved, what a new song saves, and the best score.
 - **The sound.** Which bar is played and when, its timing and levels, and all that Web Audio does.
 - **The word list.** "Listed" means whatever is read from words.txt.
 

@@ -97,6 +97,14 @@ pub fn take_hint() {
   // A hint neither takes a turn nor loses one.
   claim before save(kept, _) { kept == @song }
 
+  // No earlier hint is forgotten, or its word would come to count as found.
+  claim before save(_, kept) {
+    every earlier in @saved.value.hinted { kept.has(earlier) }
+  }
+
+  // The word that's remembered is the one that the singers show.
+  claim before save(_, kept) { kept.has(@draft.over(@turn.choir.word).text()) }
+
   word = hint.suggest(@song) else return
   @complaint = none
   @draft = Draft.of(word)

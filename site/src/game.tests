@@ -164,6 +164,19 @@ test "a hint of a word that the player had found doesn't take it away" {
   expect shown_word(tab) == "YENS" and found_and_best(tab) == ["8", "8"]
 }
 
+test "no hint counts as found, however many are taken" {
+  tab = open_game()
+  for _ in 0..2 {
+    tab.click("Hint")
+    tab.click("Sing")
+  }
+
+  expect tab.count(css(".bar")) == 3 and found_and_best(tab) == ["0", "0"]
+  tab.click("Mute")
+  tab.reload()
+  expect tab.count(css(".bar")) == 3 and found_and_best(tab) == ["0", "0"]
+}
+
 test "a new song forgets the last one's hints" {
   tab = open_game()
   tab.click("Hint")
