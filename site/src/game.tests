@@ -61,6 +61,25 @@ test "a new song asks before it ends one in progress, and keeps the best score" 
   expect shown_echoes(tab) == "" and found_and_best(tab) == ["0", "2"]
 }
 
+// Types a word that fits and is new to the song, without a hint.
+fn sing_any_word(tab: BrowserTab) {
+  sung = tab.texts(css(".bar .word"))
+  fresh = Model(sung).moves().filter(word => not sung.has(word))
+  enter_words(tab, fresh.first() else panic("no new word fits"))
+}
+
+test "the first word of a new song doesn't replace the best score" {
+  tab = open_game()
+  enter_words(tab, "SONG-LONE-LORE")
+  tab.click("New song")
+  tab.click("Start anew")
+  sing_any_word(tab)
+  expect found_and_best(tab) == ["1", "3"]
+  tab.click("Mute")
+  tab.reload()
+  expect found_and_best(tab) == ["1", "3"]
+}
+
 test "a song that has ended is replaced only once the player agrees" {
   tab = open_game()
   enter_words(tab, "RING-KING-WING")
@@ -254,4 +273,43 @@ test "whatever is typed, the page takes just the turns that a plain model allows
     expect tab.texts(css(".bar .word")) == model.sung
     expect found_and_best(tab)[0] == "{Set.of(model.sung).size - 1}"
   }
+}
+
+type Deed = own_word | hinted_word | new_song
+
+fn perform(tab: BrowserTab, deed: Deed) {
+  match deed {
+    :own_word => sing_any_word(tab)
+    :hinted_word => {
+      tab.click("Hint")
+      tab.click("Sing")
+    }
+    :new_song => {
+      tab.click("New song")
+      if tab.is_visible("Start anew") { tab.click("Start anew") }
+    }
+  }
+}
+
+test "only the player's own words score, and the best score is the highest there has been" {
+  set_time_limit(5m)
+  tab = open_game()
+  enter_words(tab, "SONG-LONE")
+  var found = 2, record = 2
+  for _ in 0..3 {
+    deed = Deed.all[each(0..Deed.all.size)]
+    perform(tab, deed)
+    found = match deed {
+      :own_word => found + 1
+      :hinted_word => found
+      :new_song => 0
+    }
+
+    record = max(record, found)
+    expect found_and_best(tab) == ["{found}", "{record}"]
+  }
+
+  tab.click("Mute")
+  tab.reload()
+  expect found_and_best(tab) == ["{found}", "{record}"]
 }
