@@ -80,6 +80,21 @@ test "the first word of a new song doesn't replace the best score" {
   expect found_and_best(tab) == ["1", "3"]
 }
 
+test "a best score that couldn't be saved with its song outlasts that song" {
+  tab = open_tab("/")
+  tab.store(:local, "dome.game", `{"words":"SING-SONG-LONE-LORE"}`)
+  expect found_and_best(tab) == ["3", "3"]
+  perform(tab, :new_song)
+  expect found_and_best(tab) == ["0", "3"]
+}
+
+test "a tab that slept through a better song doesn't replace its best score" {
+  tab = open_game()
+  tab.store(:local, "dome.best", "9", is_heard: false)
+  enter_words(tab, "SONG")
+  expect tab.stored(:local, "dome.best") == "9"
+}
+
 test "a song that has ended is replaced only once the player agrees" {
   tab = open_game()
   enter_words(tab, "RING-KING-WING")
