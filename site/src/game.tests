@@ -328,3 +328,25 @@ test "only the player's own words score, and the best score is the highest there
   tab.reload()
   expect found_and_best(tab) == ["{found}", "{record}"]
 }
+
+test "whatever record is stored, and whether or not the page knows, nothing lowers it" {
+  set_time_limit(5m)
+  stored_best = each(0, 2, 3, 9)
+  tab = open_tab("/")
+  tab.store(:local, "dome.game", `{"words":"SING-SONG-LONE-LORE"}`)
+  tab.press("escape")
+  tab.store(:local, "dome.best", "{stored_best}", is_heard: each(true, false))
+  deed = Deed.all[each(0..Deed.all.size)]
+  perform(tab, deed)
+  expect tab.stored(:local, "dome.best")
+    == "{max(stored_best, if deed is :own_word { 4 } else { 3 })}"
+}
+
+test "with storage full, the best score lasts as long as the page does" {
+  tab = open_game()
+  enter_words(tab, "SONG")
+  tab.set_storage_full(true)
+  enter_words(tab, "LONE-LORE")
+  for deed in [Deed.new_song, :own_word] { perform(tab, deed) }
+  expect found_and_best(tab) == ["1", "3"]
+}
