@@ -68,7 +68,8 @@ These hold for every game, including one that's read from storage or from a link
 - Once a letter or a hint has filled the draft, four more letters make just that word. A letter for
   a singer who has been picked changes nobody else's.
 - When the page offers a word, it saves one more turn with just that word if it's accepted, and
-  nothing if it's refused. Nothing else is ever saved, except by a hint, a new song or Mute.
+  nothing if it's refused. Nothing else is ever saved, except the best score and by a hint, a new
+  song or Mute.
 - A new song replaces one that has a turn in it only after the player has said yes to a question.
 - The advice never objects to a word that would be accepted, or approves of one that wouldn't, and
   it marks as urgent any change that would end the song. The reason picked for a refusal is true.
@@ -106,6 +107,8 @@ The proofs stop at these places, and what's beyond each is only tested:
 - All that the page shows and does: the letters, meters, echoes, keys, advice, written song, replay,
   saving, two tabs at once, and the layout from a small phone to a large screen. Generated games are
   compared with a plain model that works from the words alone, both in the rules and on the page.
+- That hints earn no points and the best score never falls, through new songs, reloads, full storage
+  and a record that another tab set.
 - That the word, the breaths and up to sixteen echoes can really be seen, by their pixels, at Vespers
   and at Dawn in three sizes of window, and in high-contrast themes (test/seeing.py).
 - That in eight sizes of window from 320 by 568 up, with a failed save, toasts and the hour's banner,

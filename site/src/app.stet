@@ -22,7 +22,7 @@ with Speaker = WebSpeaker {}
 
 // Nothing else on the page may change the saved game, so every turn goes through `game.offer`.
 claim never uses game.save except [game.offer, game.take_hint, game.start_over]
-claim never uses Storage.set except [game.save, performance.toggle_mute]
+claim never uses Storage.set except [game.save, game.keep_best, performance.toggle_mute]
 
 // A song that has even one turn is thrown away only when the player has said that it may be.
 claim before game.start_over() { dialog.confirm returned true or game.song.turns.size == 1 }

@@ -65,6 +65,7 @@ pub fn clear_draft() {
 pub fn sing() {
   @complaint = offer(@song, @draft, @saved.value.hinted)
   @draft = Draft()
+  if @complaint is none { keep_best() }
 }
 
 // Saves the song with one more turn, or else says why not.
@@ -117,10 +118,16 @@ pub fn take_hint() {
 pub fn start_over() {
   others = words.openings.filter(word => word != @song.turns[0].choir.word)
   clear_draft()
+
+  // The old song may have been saved without its score.
+  keep_best()
   save(Song(others[Random.below(others.size)]), [])
 }
 
-fn save(song: Song, hinted: [Text]) {
-  @saved.set(SavedGame { words: song.text(), hinted })
+fn save(song: Song, hinted: [Text]) { @saved.set(SavedGame { words: song.text(), hinted }) }
+
+fn keep_best() {
+  // A tab that has been frozen hasn't heard of a record that another one set.
+  @best_saved.read_again()
   if @score > @best_saved.value { @best_saved.set(@score) }
 }
