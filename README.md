@@ -33,9 +33,10 @@ If Tab has taken the focus to a button since you last typed a letter, Enter pres
 Otherwise it sings the word that you've started, whichever button was last clicked. A click that
 takes the focus away from a button undoes the Tab, unless it's in a dialog.
 
-On a phone, the echoes, the singers, the advice and the keys are all in view together, side by side if
-it's held sideways. Notices are at the top, and never on a key. There's room for the newest two
-toasts, or for one beside a notice, and upright a toast takes the place of the hour's banner.
+On a phone, the echoes, the singers, the advice and the keys are all in view together, side by side
+if it's held sideways. Notices and toasts are at the top, clear of the keys. A small window shows
+just the newest two toasts, or one along with a notice, and on an upright phone a toast takes the
+place of the hour's banner.
 
 ## The rules
 
@@ -65,8 +66,8 @@ These hold for every game, including one that's read from storage or from a link
 - A word is accepted exactly when it's listed, changes one or two letters, has no echoing letter and
   relieves every exhausted singer. The one exception is the held chord, which is accepted exactly
   when no word is and everyone has breath.
-- Once a letter or a hint has filled the draft, four more letters make just that word. A letter for
-  a singer who has been picked changes nobody else's.
+- Straight after a letter or a hint has left the draft full, four more letters make just that word.
+  Picking a singer and giving them a letter changes nobody else's.
 - When the page offers a word, it saves one more turn with just that word if it's accepted, and
   nothing if it's refused. Nothing else is ever saved, except the best score and by a hint, a new
   song or Mute.
@@ -96,8 +97,8 @@ These hold for every game, including one that's read from storage or from a link
 The proofs stop at these places, and what's beyond each is only tested:
 
 - **The screen.** No proof says what a view draws, or how a sentence is worded.
-- **The page's state.** That each key reaches the draft, that `game.sing` offers that draft on the
-  current song, and that `game.save` writes what it's given. The same goes for
+- **The page's state.** That each key reaches the draft, when Enter sings, that `game.sing` offers
+  that draft on the current song, and that `game.save` writes what it's given. The same goes for
   when a hint is saved, what a new song saves, and the best score.
 - **The sound.** Which bar is played and when, its timing and levels, and all that Web Audio does.
 - **The word list.** "Listed" means whatever is read from words.txt.
@@ -143,5 +144,5 @@ the saved text in the browser under "dome.game.unread".
 
 The page keeps its own colors in a high-contrast theme, since the dome behind everything is dark.
 
-It uses Stet's look, icons, dialogs, notices, toasts and tooltips. It leaves widgets/shortcuts, because the
-keys here are mostly letters being typed, and not commands to list in a palette.
+It uses Stet's look, icons, dialogs, notices, toasts and tooltips. It leaves widgets/shortcuts,
+because the keys here are mostly letters being typed, and not commands to list in a palette.
