@@ -14,9 +14,10 @@ It's written in Stet, whose pages are experimental. It has only been tried in Ch
 
 ## Questions for the owner
 
-- **Should four letters after picking a singer be a whole word?** Over a full draft, the first
-  replaces just that singer's letter, so it's the second that starts again at the Bass. Typing WING,
-  picking the Bass and typing LONG shows ONG and the Soprano's held letter.
+- **Should a hint after the finish add "With hints."?** It does, since any hint marks the attempt.
+  The record that the finish had already set stays.
+- **Should a letter after the Soprano's start again even if the draft isn't full?** It does, so
+  picking the Alto and typing LK and then SONG gives SONG. It used to replace the Soprano's letter.
 
 ## Playing
 
@@ -24,10 +25,10 @@ Type a word and press Enter, or pick a singer, a letter and Sing. The arrow keys
 singers, Backspace and Escape take letters back, and ? gives a hint. Beside the choir, the song is
 written out as it grows. You can replay it from the start or from any turn, download its first ten
 minutes as a WAV file, or copy a link that plays it. The game and your best score stay in the browser.
-Only one song is kept, so a new song asks before it replaces one, even one that has ended.
+One free song is kept, so a new song asks before it replaces one, even one that has ended.
 
-Once all four singers have been given a letter, by typing or by a hint, the next letter starts a new
-word at the Bass. If you've picked a singer since, it replaces just that singer's letter.
+Letters run on from the Bass, or from a singer that you pick, to the Soprano, even over a full draft.
+The letter after the Soprano's, or after a hint, starts a new word at the Bass.
 
 If Tab has taken the focus to a button since you last typed a letter, Enter presses that button.
 Otherwise it sings the word that you've started, whichever button was last clicked. A click that
@@ -58,6 +59,27 @@ The brief left these open, and the owner has accepted them:
   hour, with another musical mode and echoes that last a turn longer, up to 8 turns at Dawn.
 - **A word may be sung again,** since refusing it could end a game that a listed word would save. It
   doesn't move the night on. The score counts the different words that were found without a hint.
+
+## Anthems
+
+Anthems opens a book of twelve. Each has an opening word, three goals to sing in order, and a par,
+which is the fewest turns that it can take. The rules and the music are those of the free song, and
+the goals, Turns and Par take the place of Found and Best.
+
+- **Each keeps its own attempt and record,** and nothing done in one song changes another. A reload
+  returns to the song that the tab was in, and a new tab opens the one that was last opened.
+- **A goal counts only when it's next.** The third finishes the anthem, even if it ends the song,
+  and you may sing on. A held chord is a turn.
+- **The record** is the fewest turns of any finish without hints, and never gets worse.
+- **Take back** clears the draft and undoes the latest turn, as far as the opening, even after a
+  finish or an ending. Start again returns to the opening, and asks first as New song does.
+- **A hint** comes within a second. Until the finish, it keeps par possible if it still is. Failing
+  that, it begins a shortest way to the next goal, if there's one of up to four turns that doesn't
+  end the song unfinished. Any other hint is the free song's, and there's none when the choir has to
+  hold its chord. A hint marks the attempt until Start again, whatever is taken back, and a marked
+  attempt's result adds "With hints." and sets no record.
+- **A link** shows the anthem and any result, and offers the visitor their own attempt at it.
+  Listening changes no attempt or record.
 
 ## What's proved
 
