@@ -85,6 +85,19 @@ test "picking a singer changes just that letter of a full draft" {
   expect heard_words() == "SING-SINE"
 }
 
+test "after a pick, letters run on to the Soprano, and only the next starts again" {
+  (draft, singer, letters, sung, breaths) = each(
+    ("WING", "bass", "LONG", "LONG", [3, 3, 2, 2]),
+    ("SINE", "alto", "LK", "SILK", [2, 2, 3, 3]),
+    ("SINE", "alto", "LKSONG", "SONG", [2, 3, 2, 2]),
+  )
+  tab = open_game()
+  type_letters(tab, draft)
+  tab.click(css(".singer.{singer}"))
+  enter_words(tab, letters)
+  expect heard_words() == "SING-{sung}" and shown_breaths(tab) == breaths
+}
+
 test "a refused word costs nothing, and the page says why it was refused" {
   (word, reason) = each(
     ("BONE", "Give one or two singers a new letter first."),

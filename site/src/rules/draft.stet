@@ -6,15 +6,15 @@ import ./words { Letter, Word }
 pub type Draft {
   letters: [Letter?; 4],
   pub readonly cursor: Singer,
-  // Whether the player has picked a singer since the last letter.
-  has_picked: Bool = false,
+  // Whether the last thing that happened to it was that the Soprano was given a letter.
+  is_at_end: Bool = false,
 }
 
 pub fn Draft.new() -> Draft { Draft { letters: [none; 4], cursor: :bass } }
 
 pub fn Draft.of(word: Word) -> Draft {
   claim every at in 0..4 { result.letters[at] == word.letters[at] }
-  claim not result.has_picked
+  claim result.is_at_end
 
   var draft = Draft()
   for letter in word.letters { draft.write(letter) }
@@ -24,12 +24,6 @@ pub fn Draft.of(word: Word) -> Draft {
 pub fn Draft.letter(self, singer: Singer) -> Letter? { @letters[Int(singer)] }
 
 pub fn Draft.is_empty(self) -> Bool { @letters.all(letter => letter is none) }
-
-fn Draft.is_full(self) -> Bool {
-  claim result == every at in 0..4 { @letters[at] is not none }
-
-  @letters.all(letter => letter is not none)
-}
 
 // Until the last singer has a letter, the player may be halfway through typing a word.
 pub fn Draft.is_finished(self) -> Bool { @letter(:soprano) is not none }
@@ -44,7 +38,7 @@ pub fn Draft.over(self, held: Word) -> Word {
 
 pub fn Draft.select(edit self, singer: Singer) {
   @cursor = singer
-  @has_picked = true
+  @is_at_end = false
 }
 
 pub fn Draft.move(edit self, step: Int) { @select(@neighbor(step)) }
@@ -52,17 +46,18 @@ pub fn Draft.move(edit self, step: Int) { @select(@neighbor(step)) }
 // The cursor stops at each end.
 fn Draft.neighbor(self, step: Int) -> Singer { Singer.all.get(Int(@cursor) + step) else @cursor }
 
-// A letter after a full draft begins another word, unless it's for a singer who was picked.
+// Letters run on to the Soprano, and the one after that begins another word.
 pub fn Draft.write(edit self, letter: Letter) {
-  if @is_full() and not @has_picked { self = Draft() }
+  if @is_at_end { self = Draft() }
   @letters[Int(@cursor)] = letter
+  @is_at_end = @cursor == :soprano
   @cursor = @neighbor(1)
-  @has_picked = false
 }
 
 pub fn Draft.erase(edit self) {
   if @letter(@cursor) is none { @cursor = @neighbor(-1) }
   @letters[Int(@cursor)] = none
+  @is_at_end = false
 }
 
 spec fn after_pick(draft: Draft, singer: Singer) -> Draft {
@@ -83,11 +78,34 @@ spec fn after_word(draft: Draft, word: Word) -> Draft {
   typed
 }
 
-// Whether a letter or a hint filled the draft, the next four letters are the word that's offered.
+spec fn after_rest(draft: Draft, word: Word, first: Singer) -> Draft {
+  var typed = draft
+  for at in 0..4 {
+    if at >= Int(first) { typed.write(word.letters[at]) }
+  }
+
+  typed
+}
+
+// After a hint or the Soprano's letter, the next four letters are the word that's offered.
 pub proof fn types_over(draft: Draft, last: Letter, hint: Word, word: Word, held: Word) {
   spec filled = after_letter(draft, last)
-  claim if filled.is_full() { after_word(filled, word).over(held) == word }
+  claim if filled.is_finished() and draft.cursor == :soprano {
+    after_word(filled, word).over(held) == word
+  }
+
   claim after_word(Draft.of(hint), word).over(held) == word
+}
+
+// Whatever the draft was, letters run on from the singer who's picked to the Soprano. The singers
+// before that one are left alone, and the next four letters are a whole word.
+pub proof fn runs_on(draft: Draft, picked: Singer, typed: Word, word: Word, held: Word) {
+  spec filled = after_rest(after_pick(draft, picked), typed, picked)
+  claim every at in 0..4 {
+    filled.letters[at] == if at < Int(picked) { draft.letters[at] } else { some(typed.letters[at]) }
+  }
+
+  claim after_word(filled, word).over(held) == word
 }
 
 // Picking a singer and typing a letter changes that singer's letter, and nobody else's.

@@ -19,8 +19,8 @@ test "singers who aren't given a letter keep theirs" {
 
 test "a fifth letter starts again at the Bass" { expect typed_over_sing("LOVER") == "RING" }
 
-test "in a draft that isn't full, a letter after the Soprano's replaces it" {
-  expect typed_over_sing("ONKE", first: :tenor) == "SONE"
+test "a letter after the Soprano's starts again, even in a draft that isn't full" {
+  expect typed_over_sing("ONKR", first: :tenor) == "RING"
 }
 
 test "erasing takes back one letter at a time, and stops at the first" {
@@ -33,19 +33,18 @@ test "erasing takes back one letter at a time, and stops at the first" {
 type Step = letter(Letter) | whole_word(Word) | hint(Word) | pick(Singer) | left | right | erase
 
 // The rules of typing, with a space for each singer who hasn't been given a letter.
-data Model { shown: List<u8> = [' ', ' ', ' ', ' '], at: Int = 0, has_picked: Bool = false }
+// `at` is 4 once the letters have run past the Soprano.
+data Model { shown: List<u8> = [' ', ' ', ' ', ' '], at: Int = 0 }
+
+fn Model.cursor(self) -> Int { min(@at, 3) }
 
 fn Model.type_letter(edit self, letter: u8) {
-  if not @shown.has(' ') and not @has_picked { self = Model {} }
+  if @at == 4 { self = Model {} }
   @shown[@at] = letter
-  @at = min(@at + 1, 3)
-  @has_picked = false
+  @at += 1
 }
 
-fn Model.pick(edit self, at: Int) {
-  @at = at.clamp(0, 3)
-  @has_picked = true
-}
+fn Model.pick(edit self, at: Int) { @at = at.clamp(0, 3) }
 
 test "any keys build the draft that a plain model does" (steps: List<Step>) {
   var draft = Draft(), model = Model {}
@@ -61,7 +60,7 @@ test "any keys build the draft that a plain model does" (steps: List<Step>) {
       }
       :hint(hinted) => {
         draft = Draft.of(hinted)
-        model = Model { shown: concat([hinted.text()]), at: 3 }
+        model = Model { shown: concat([hinted.text()]), at: 4 }
       }
       :pick(singer) => {
         draft.select(singer)
@@ -70,16 +69,17 @@ test "any keys build the draft that a plain model does" (steps: List<Step>) {
       :left | :right => {
         places = if step is :left { -1 } else { 1 }
         draft.move(places)
-        model.pick(model.at + places)
+        model.pick(model.cursor() + places)
       }
       :erase => {
         draft.erase()
+        model.at = model.cursor()
         if model.shown[model.at] == ' ' { model.at = max(model.at - 1, 0) }
         model.shown[model.at] = ' '
       }
     }
 
     expect Singer.all.map(singer => u8(draft.letter(singer) else ' ')) == model.shown
-    expect Int(draft.cursor) == model.at
+    expect Int(draft.cursor) == model.cursor()
   }
 }
