@@ -10,6 +10,19 @@ pub proof fn counts_different_words(song: Song, turn: Int) {
     == range_list(1, turn + 1).count(at => is_first_time(song.turns, at))
 }
 
+// The choir, the hour, the goals and the music are all worked out from the song.
+pub proof fn takes_back(song: Song, word: Word) {
+  require song.latest().choir.allows(word)
+  claim sung_and_taken_back(song, word) == song
+}
+
+spec fn sung_and_taken_back(song: Song, word: Word) -> Song {
+  var changed = song
+  _ = changed.sing(word)
+  changed.take_back()
+  changed
+}
+
 // Nobody holds a letter through more than three turns.
 pub proof fn always_breathes(song: Song, first: Int, last: Int, at: Int) {
   require 0 <= first <= last < song.turns.size, 0 <= at < 4

@@ -71,6 +71,13 @@ pub fn Song.sing(edit self, word: Word) -> Bool {
   true
 }
 
+// Undoes the latest turn, unless the song is at its opening.
+pub fn Song.take_back(edit self) {
+  claim @turns == (old @turns)[..max(old @turns.size - 1, 1)]
+
+  if @turns.size > 1 { @turns.truncate(@turns.size - 1) }
+}
+
 // The player's score. It counts each word once, and leaves out the opening and any that were hints.
 pub fn Song.found(self, hinted: [Text]) -> Size {
   claim result == range_list(1, @turns.size)

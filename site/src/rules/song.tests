@@ -35,6 +35,15 @@ test "when the echoes block every word, the choir holds and the game goes on" {
   expect song.latest().choir.ways_on() == [word("DEFY")]
 }
 
+test "turns are taken back one at a time, as far as the opening" {
+  sung = each(whole_night, dead_end + "-IFFY", "SING-RING-KING-WING").split('-').list()
+  var song = song_of(sung.join("-"))
+  for size in reverse 0..sung.size {
+    song.take_back()
+    expect song == song_of(sung[..max(size, 1)].join("-"))
+  }
+}
+
 test "text that isn't a fair song can't be read" {
   expect Song.read(each("", "-", "SING-", "XXXX", "SING-SING", "SING-SONG-SING", "SING SONG"))
     is none

@@ -15,7 +15,7 @@ pub const listed: List<Word> = read_words(word_file)
 pub const openings: List<Word> =
   read_words("SING TONE TUNE DOME BELL NOTE LUTE HARP CALM MOON WIND HOPE SOUL DUSK LAMP HALL")
 
-fn read_words(file: [u8]) -> List<Word> {
+pub fn read_words(file: [u8]) -> List<Word> {
   file.words().list().map(entry => Word.read(entry) else panic("a word list has a bad entry"))
 }
 
