@@ -11,6 +11,14 @@ const word_file: [u8] = embed "words.txt"
 
 pub const listed: List<Word> = read_words(word_file)
 
+// The same words, for a hint's search, which looks up tens of thousands.
+type Lookup { words: Set<Word> }
+  claim every word: Word { @words.has(word) == listed.has(word) }
+
+fn Lookup.new() -> Lookup { Lookup { words: Set.of(listed) } }
+
+const lookup = Lookup()
+
 // The words that a song may open with. Each has plenty of ways on.
 pub const openings: List<Word> =
   read_words("SING TONE TUNE DOME BELL NOTE LUTE HARP CALM MOON WIND HOPE SOUL DUSK LAMP HALL")
@@ -43,7 +51,11 @@ pub proof fn reads_back(word: Word) {
   claim not word.text().has('-')
 }
 
-pub fn Word.is_listed(self) -> Bool { listed.has(self) }
+pub fn Word.is_listed(self) -> Bool {
+  claim result == listed.has(self)
+
+  lookup.words.has(self)
+}
 
 // The claims about echoes use this to say which letters were abandoned.
 pub fn Word.has(self, letter: Letter) -> Bool {
