@@ -22,7 +22,7 @@ pub fn Anthem.opening(self) -> Word { @words[0] }
 
 pub fn Anthem.goals(self) -> List<Word> { [@words[1], @words[2], @words[3]] }
 
-// Links and saved attempts go by this, so the anthems have to keep their order.
+// Links go by this, so the anthems have to keep their order.
 pub fn Anthem.number(self) -> Int { Int(self) + 1 }
 
 pub fn Anthem.read(number: Str) -> Anthem? {
