@@ -8,6 +8,7 @@ import ./focus
 import ./game
 import ./music/speaker { Speaker, WebSpeaker }
 import ./performance
+import ./place
 import ./rules/words
 import ./views/dome { Dome }
 import ./views/hours { Hours }
@@ -22,7 +23,13 @@ with Speaker = WebSpeaker {}
 
 // Nothing else on the page may change the saved game, so every turn goes through `game.offer`.
 claim never uses game.save except [game.offer, game.take_hint, game.start_over]
-claim never uses Storage.set except [game.save, game.keep_best, performance.toggle_mute]
+
+claim never uses Storage.set except [
+  game.save,
+  game.keep_best,
+  performance.toggle_mute,
+  place.remember,
+]
 
 // A song that has even one turn is thrown away only when the player has said that it may be.
 claim before game.start_over() { dialog.confirm returned true or game.song.turns.size == 1 }

@@ -194,12 +194,12 @@ test "Enter on How to play opens it, and the draft waits" {
 test "Enter on any button that Tab has reached does what Space does" {
   set_time_limit(5m)
   (tab, twin) = (open_tab("/"), open_tab("/", browser: "twin"))
-  nth = each(0..41)
+  nth = each(0..42)
   for (player, key) in [(tab, "enter"), (twin, "space")] {
     enter_words(player, "RING")
     type_letters(player, "RANG")
-    expect player.count(css("button")) == 41
-    player.focus(role(:button, "How to play"))
+    expect player.count(css("button")) == 42
+    player.focus(role(:button, "Mute"))
     player.press("shift+tab")
     for _ in 0..nth { player.press("tab") }
     player.press(key)
@@ -344,6 +344,7 @@ test "every kind of button asks for the sound once the song has begun" {
       ".key.hint",
       ".key.sing",
       `[aria-label="Erase"]`,
+      ".book",
       `[aria-label="Mute"]`,
       `[aria-label="How to play"]`,
       `[aria-label="New song"]`,

@@ -2,6 +2,9 @@
 import json { Json }
 import storage
 import ./advice { Advice }
+import ./place
+import ./rules/anthem { Anthem, Attempt }
+import ./rules/book { Book }
 import ./rules/choir { Singer }
 import ./rules/draft { Draft }
 import ./rules/hint
@@ -15,24 +18,47 @@ live saved = storage.slot(
   "dome.game",
   SavedGame { words: words.openings[0].text() },
   from_text: read_saved,
-  on.outside_change: clear_draft(),
+  on.outside_change: if place.anthem is none { clear_draft() },
 )
 
 live best_saved = storage.slot("dome.best", 0)
+
+live book_saved = storage.slot("dome.anthems", Book())
+pub live book = @book_saved.value
 
 pub var draft = Draft()
 
 // Why the word that was last offered was refused. It stays until the player types again.
 var complaint: Advice? = none
 
-pub live is_unreadable = @saved.is_unreadable
-pub live song = Song.read(@saved.value.words) else panic("the slot holds only a song that reads")
+live free_song = Song.read(@saved.value.words) else panic("the slot holds only a song that reads")
+live kept_attempt = if place.anthem is some(anthem) { @book.attempt(anthem) } else { none }
+
+pub live attempt = if place.anthem is some(anthem) {
+  some(@kept_attempt else Attempt(anthem))
+} else {
+  none
+}
+
+pub live is_unreadable = if place.anthem is none {
+  @saved.is_unreadable
+} else {
+  @book_saved.is_unreadable or @kept_attempt is none
+}
+
+pub live song = @attempt?.song else @free_song
+
+live hints = match @attempt {
+  none => @saved.value.hinted
+  some(attempt) => if attempt.is_hinted { @book.hinted(attempt.anthem) } else { [] }
+}
+
 pub live turn = @song.latest()
 pub live is_over = @turn.choir.is_over()
 pub live must_hold = @turn.choir.must_hold()
 pub live would_hold = @must_hold and @draft.over(@turn.choir.word) == @turn.choir.word
 pub live guidance = @complaint else advice.for_draft(@turn, @draft)
-pub live score = @song.found(@saved.value.hinted)
+pub live score = @free_song.found(@saved.value.hinted)
 pub live best = max(@best_saved.value, @score)
 
 // A change to the word list can make a saved song break the rules. The slot then gives a new game,
@@ -61,9 +87,21 @@ pub fn clear_draft() {
   @draft = Draft()
 }
 
+pub fn open(anthem: Anthem?) {
+  place.go_to(anthem)
+  clear_draft()
+}
+
+// Another tab's turn spoils the draft only if it's in this anthem.
+task follow_attempt {
+  restart on @attempt?.song
+
+  clear_draft()
+}
+
 // Sings the draft. It's cleared even if it's refused, so that the next try can be typed at once.
 pub fn sing() {
-  @complaint = offer(@song, @draft, @saved.value.hinted)
+  @complaint = offer(@song, @draft, @hints)
   @draft = Draft()
   if @complaint is none { keep_best() }
 }
@@ -100,7 +138,7 @@ pub fn take_hint() {
 
   // No earlier hint is forgotten, or its word would come to count as found.
   claim before save(_, kept) {
-    every earlier in @saved.value.hinted { kept.has(earlier) }
+    every earlier in @hints { kept.has(earlier) }
   }
 
   // The word that's remembered is the one that the singers show.
@@ -109,24 +147,32 @@ pub fn take_hint() {
   word = hint.suggest(@song) else return
   @complaint = none
   @draft = Draft.of(word)
-  hinted = @saved.value.hinted
+  hinted = @hints
   if not @song.has_sung(word) and not hinted.has(word.text()) {
     save(@song, hinted + [word.text()])
   }
 }
 
 pub fn start_over() {
-  others = words.openings.filter(word => word != @song.turns[0].choir.word)
   clear_draft()
+  if place.anthem is some(anthem) { return save(Song(anthem.opening()), []) }
+  others = words.openings.filter(word => word != @song.turns[0].choir.word)
 
   // The old song may have been saved without its score.
   keep_best()
   save(Song(others[Random.below(others.size)]), [])
 }
 
-fn save(song: Song, hinted: [Text]) { @saved.set(SavedGame { words: song.text(), hinted }) }
+fn save(song: Song, hinted: [Text]) {
+  match place.anthem {
+    none => @saved.set(SavedGame { words: song.text(), hinted })
+    some(anthem) => @book_saved.change(it => it.keep(anthem, song, hinted))
+  }
+}
 
 fn keep_best() {
+  if place.anthem is not none { return }
+
   // A tab that has been frozen hasn't heard of a record that another one set.
   @best_saved.read_again()
   if @score > @best_saved.value { @best_saved.set(@score) }

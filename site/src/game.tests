@@ -1,14 +1,12 @@
 import test_tabs { BrowserTab, css, open_tab, wait }
 import ./helpers {
-  FakeSpeaker, dark_keys, heard_words, open_game, shown_breaths, shown_echoes, shown_word,
-  enter_words, type_letters,
+  FakeSpeaker, dark_keys, found_and_best, heard_words, open_game, shown_breaths, shown_echoes,
+  shown_word, enter_words, type_letters,
 }
 import ./music/speaker { Speaker }
 import ./rules/song { dead_end, model_breath, model_echo, whole_night }
 
 with test_tabs, Speaker = FakeSpeaker {}
-
-fn found_and_best(tab: BrowserTab) -> List<Text> { tab.texts(css("section dd")) }
 
 fn shown_hour(tab: BrowserTab) -> List<Text> { tab.texts(css(`li[aria-current="true"] .title`)) }
 
@@ -254,11 +252,11 @@ fn Model.echo_list(self) -> Text {
 
 // A neighbor is a listed word within two letters, which may have an echo in it or leave someone
 // breathless.
-type Attempt = legal(u8) | neighbor(u8) | first_letter(Letter) | nothing
+type Typing = legal(u8) | neighbor(u8) | first_letter(Letter) | nothing
 
 test "whatever is typed, the page takes just the turns that a plain model allows" (
   is_blocked: Bool,
-  attempts: [Attempt; 10],
+  attempts: [Typing; 10],
 ) {
   set_time_limit(5m)
   start = if is_blocked { dead_end } else { "SING" }

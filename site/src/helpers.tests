@@ -49,9 +49,46 @@ pub fn heard_words() -> Text {
     .join("-")
 }
 
+pub fn found_and_best(tab: BrowserTab) -> List<Text> { tab.texts(css("section dd")) }
+
 // Opens the page, and gets past its welcome.
 pub fn open_game() -> BrowserTab {
   tab = open_tab("/")
   tab.click("Begin singing")
   tab
+}
+
+pub fn pick_anthem(tab: BrowserTab, number: Int) {
+  tab.click(css(".book"))
+  tab.click(css(`dialog button[aria-label^="Anthem ` + "{number},\"]"))
+}
+
+pub fn pick_free_song(tab: BrowserTab) {
+  tab.click(css(".book"))
+  tab.click("Free song")
+}
+
+pub fn open_anthem(number: Int) -> BrowserTab {
+  tab = open_tab("/")
+  pick_anthem(tab, number)
+  tab
+}
+
+// As in "Sung SAIL, Next WAVE, Then HOME, Turns 2, Par 5".
+pub fn shown_goals(tab: BrowserTab) -> Text {
+  figures = tab.texts(css(".anthem dt, .anthem dd")).chunks(2).map(pair => pair.join(" "))
+  (tab.texts(css(".goal")) + figures).join(", ")
+}
+
+// The anthems that the book gives a record for, as in "1:5 2:9".
+pub fn shown_records(tab: BrowserTab) -> Text {
+  tab.click(css(".book"))
+  records = tab.texts(css("dialog tbody td:last-child"))
+  tab.click("Close the book")
+  var listed = List<Text>()
+  for at, record in records {
+    if record != "–" { listed.push("{at + 1}:{record}") }
+  }
+
+  listed.join(" ")
 }

@@ -5,6 +5,7 @@ import widgets/dialog
 import ./game
 import ./music/score { Bar }
 import ./music/speaker { Speaker }
+import ./rules/anthem { Anthem }
 import ./rules/song { Song }
 
 // The choir is silent until the player has done something, as browsers insist, and again once the
@@ -23,6 +24,7 @@ pub live is_guest = @linked_song is not none
 pub live is_link_broken = @link is not none and not @is_guest
 
 pub live song = @linked_song else game.song
+pub live attempt = if @is_guest { none } else { game.attempt }
 pub live bars = score.compose(@song)
 pub live is_replaying = @playhead is not none
 pub live takes_input = not @is_replaying and not @is_guest and not game.is_over
@@ -64,12 +66,17 @@ pub fn return_to_game() {
   begin()
 }
 
+pub fn open(anthem: Anthem?) {
+  game.open(anthem)
+  return_to_game()
+}
+
 pub action start_new_song() {
   skip if running
 
   if game.song.turns.size > 1 {
     is_sure = await dialog.confirm(
-      "Start a new song?",
+      if game.attempt is none { "Start a new song?" } else { "Start this anthem again?" },
       detail: if game.is_over {
         "Yours has ended, and it won't be kept."
       } else {

@@ -1,7 +1,9 @@
-// How far the night has gone, and the player's score.
+// How far the night has gone, and the player's score or goals.
 import ../game
+import ../performance
 import ../rules/night { Hour, words_an_hour }
 import ../rules/song { Turn }
+import ./goals { Goals }
 
 pub view Hours(turn: Turn, shows_score: Bool) {
   <section aria-label="The night">
@@ -15,7 +17,9 @@ pub view Hours(turn: Turn, shows_score: Bool) {
       }
     </ol>
     <p>{outlook(turn)}</p>
-    if shows_score {
+    if performance.attempt is some(attempt) {
+      <Goals anthem={attempt.anthem} turns={attempt.song.turns[..performance.position + 1]}/>
+    } else if shows_score {
       <dl>
         <div><dt>"Found"</dt><dd>"{game.score}"</dd></div>
         <div><dt>"Best"</dt><dd>"{game.best}"</dd></div>

@@ -1,13 +1,21 @@
 header { grid-area: masthead; display: flex; align-items: center; justify-content: space-between; }
 h1 { margin: 0; font: 1.15rem/1.05 var(--font-heading); letter-spacing: 0; }
 h1 span { color: var(--gold); font-style: italic; white-space: nowrap; }
-.tools { display: flex; gap: 2px; }
+.tools { display: flex; align-items: center; gap: 2px; }
 .tools button { color: var(--ink); }
+.tools .book { padding-inline: 0.45rem; color: var(--gold); font: 1rem var(--font-heading); }
 
 h2 { outline: none; font: 1.6rem var(--font-heading); }
 dl { display: block; }
 dt { color: var(--gold); font: 1.15rem var(--font-heading); }
 dd { margin: 0.15rem 0 0.9rem; }
+
+/* The smallest phones need the title's room for the buttons. */
+@media (width < 23rem) {
+  h1 { font-size: 1rem; }
+  .tools { gap: 0; }
+  .tools .book { padding-inline: 0.2rem; font-size: 0.9rem; }
+}
 
 @media (width >= 66rem) {
   header { display: grid; justify-content: start; gap: 0.6rem; }

@@ -1,17 +1,22 @@
 // The title, and the buttons that are always there.
 import icons { Icon }
 import widgets/dialog
+import ../game
 import ../performance
 import ../rules/choir { full_breath }
 import ../rules/night { words_an_hour }
 import ../rules/words
+import ./contents { Contents }
 
 pub view Masthead() {
   var shows_rules = false
+  var shows_book = false
+  live restart = if game.attempt is none { "New song" } else { "Start again" }
 
   <header>
     <h1>"Breath " <span>"Under the Dome"</span></h1>
     <div class="tools">
+      <button class="ghost book" on.click={@shows_book = true}>"Anthems"</button>
       <button
         class="ghost icon"
         aria-label="Mute"
@@ -29,16 +34,20 @@ pub view Masthead() {
       >
         <Icon name={icons.circle_question_mark}/>
       </button>
-      <button
-        class="ghost icon"
-        aria-label="New song"
-        data-tip="New song"
-        on.click={performance.start_new_song()}
-      >
-        <Icon name={icons.rotate_ccw}/>
-      </button>
+      // Over a link, it wouldn't be clear which anthem this starts again.
+      if game.attempt is none or not performance.is_guest {
+        <button
+          class="ghost icon"
+          aria-label={@restart}
+          data-tip={@restart}
+          on.click={performance.start_new_song()}
+        >
+          <Icon name={icons.rotate_ccw}/>
+        </button>
+      }
     </div>
   </header>
+  if @shows_book { <Contents on.close={@shows_book = false}/> }
   if @shows_rules { <Rules on.close={@shows_rules = false}/> }
 }
 
@@ -70,6 +79,11 @@ view Rules(on.close) {
       <dd>
         "Press Hint or the ? key. Your score is the number of different words that you found "
         "without one."
+      </dd>
+      <dt>"Sing an anthem"</dt>
+      <dd>
+        "Each has three goals to sing in order, and a par to match. You can take turns back, but an "
+        "attempt that has had a hint sets no record."
       </dd>
     </dl>
     <button class="primary" on.click={on.close()}>"Back to the choir"</button>

@@ -22,7 +22,13 @@ pub view Panel() {
 }
 
 view Welcome() {
-  <h2>"Keep the word sounding until dawn"</h2>
+  <h2>
+    if game.attempt is some(attempt) {
+      "Anthem {attempt.anthem.number()}: sing the goals in order"
+    } else {
+      "Keep the word sounding until dawn"
+    }
+  </h2>
   <p>
     "Change one or two letters to make another word. Only the singers who change get to breathe, "
     "and a letter that's left behind can't be sung again until its echo fades."
@@ -37,7 +43,9 @@ view Ending() {
   <p>{advice.ending(game.turn.choir)} " " {advice.summary(game.turn)}</p>
   <div class="row">
     <button class="primary" on.click={performance.replay_from(0)}>"Hear it from the start"</button>
-    <button on.click={performance.start_new_song()}>"Sing another"</button>
+    <button on.click={performance.start_new_song()}>
+      if game.attempt is none { "Sing another" } else { "Start again" }
+    </button>
   </div>
 }
 

@@ -1,0 +1,25 @@
+/* On a small screen, all of this is one row. */
+.anthem { grid-column: 1 / -1; display: flex; align-items: center; justify-content: space-between; gap: 0.4rem; }
+h2 { display: none; margin: 0; color: var(--gold); font: 1.15rem var(--font-heading); }
+h2 small { color: var(--faint); font: italic 0.95rem var(--font-heading); }
+
+ol, dl { display: flex; margin: 0; padding: 0; list-style: none; }
+dl { gap: clamp(0.35rem, 2vw, 0.9rem); }
+li, dl div { display: grid; justify-items: center; gap: 1px; margin: 0; }
+li small, dt { color: var(--faint); font: 0.65rem/1 var(--font-sans); letter-spacing: 0.04em; text-transform: uppercase; }
+b, dd { margin: 0; font: clamp(0.85rem, 4vw, 1.05rem)/1 var(--font-heading); }
+
+li { padding: 3px clamp(3px, 1.2vw, 8px); border-radius: 7px; transition: background 0.6s, color 0.6s; }
+.reached, .reached small { color: var(--gold); }
+li[aria-current="true"] { background: var(--gold); color: #241705; }
+li[aria-current="true"] :is(b, small) { color: inherit; font-weight: 700; }
+
+@media (width >= 66rem) {
+  .anthem { order: -1; display: grid; justify-content: stretch; gap: 0.6rem; }
+  h2 { display: block; }
+  ol { justify-content: space-between; }
+  li { gap: 3px; padding: 6px; }
+  dl { gap: 1.2rem; }
+  dl div { justify-items: start; }
+  dd { font-size: 1.9rem; }
+}
