@@ -22,7 +22,7 @@ const config = site.Config { base: "./" }
 with Speaker = WebSpeaker {}
 
 // Nothing else on the page may change the saved game, so every turn goes through `game.offer`.
-claim never uses game.save except [game.offer, game.take_hint, game.start_over]
+claim never uses game.save except [game.offer, game.take_hint, game.take_back, game.start_over]
 
 claim never uses Storage.set except [
   game.save,

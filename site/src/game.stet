@@ -153,6 +153,23 @@ pub fn take_hint() {
   }
 }
 
+// Only an anthem's turns can be taken back.
+pub fn take_back() {
+  // Just the latest turn goes, and a hint's mark stays.
+  claim before save(shorter, kept) {
+    place.anthem is not none
+      and shorter.turns == @song.turns[..@song.turns.size - 1]
+      and kept == @hints
+  }
+
+  if place.anthem is none { return }
+  clear_draft()
+  if @song.turns.size == 1 { return }
+  var shorter = copy @song
+  shorter.take_back()
+  save(shorter, @hints)
+}
+
 pub fn start_over() {
   clear_draft()
   if place.anthem is some(anthem) { return save(Song(anthem.opening()), []) }

@@ -1,14 +1,12 @@
 import test_tabs { BrowserTab, css, open_tab, wait }
 import ./helpers {
-  FakeSpeaker, dark_keys, found_and_best, heard_words, open_game, shown_breaths, shown_echoes,
+  FakeSpeaker, dark_keys, found_and_best, heard_words, open_game, shown_breaths, shown_echoes, shown_hour,
   shown_word, enter_words, type_letters,
 }
 import ./music/speaker { Speaker }
 import ./rules/song { dead_end, model_breath, model_echo, whole_night }
 
 with test_tabs, Speaker = FakeSpeaker {}
-
-fn shown_hour(tab: BrowserTab) -> List<Text> { tab.texts(css(`li[aria-current="true"] .title`)) }
 
 test "the night moves on with each new word, as far as dawn" {
   sung = whole_night.split('-').list()

@@ -71,6 +71,11 @@ pub fn open(anthem: Anthem?) {
   return_to_game()
 }
 
+pub fn take_back() {
+  game.take_back()
+  return_to_game()
+}
+
 pub action start_new_song() {
   skip if running
 

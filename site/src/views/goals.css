@@ -14,10 +14,21 @@ li { padding: 3px clamp(3px, 1.2vw, 8px); border-radius: 7px; transition: backgr
 li[aria-current="true"] { background: var(--gold); color: #241705; }
 li[aria-current="true"] :is(b, small) { color: inherit; font-weight: 700; }
 
+.take-back {
+  flex: none;
+  min-height: 2rem;
+  padding: 0 clamp(0.35rem, 2vw, 0.6rem);
+  border: 0;
+  background: rgb(255 240 215 / 0.12);
+  color: var(--ink);
+  font: clamp(0.8rem, 3.6vw, 0.95rem) var(--font-heading);
+  touch-action: manipulation;
+}
+
 @media (width >= 66rem) {
-  .anthem { order: -1; display: grid; justify-content: stretch; gap: 0.6rem; }
+  .anthem { order: -1; flex-wrap: wrap; gap: 0.6rem 0; }
   h2 { display: block; }
-  ol { justify-content: space-between; }
+  ol { width: 100%; justify-content: space-between; }
   li { gap: 3px; padding: 6px; }
   dl { gap: 1.2rem; }
   dl div { justify-items: start; }

@@ -1,4 +1,5 @@
 // An anthem's goals, and how many turns have gone on them.
+import ../performance
 import ../rules/anthem { Anthem }
 import ../rules/song { Turn }
 
@@ -22,5 +23,17 @@ pub view Goals(anthem: Anthem, turns: [Turn]) {
       <div><dt>"Turns"</dt><dd>"{turns.size - 1}"</dd></div>
       <div><dt>"Par"</dt><dd>"{anthem.par}"</dd></div>
     </dl>
+    if not performance.is_guest {
+      // Enter presses the button that has the focus, so it could undo the word that it has just
+      // sung. A click therefore leaves the focus where it is, and a held key doesn't count.
+      <button
+        class="take-back"
+        on.mousedown={event.prevent_default()}
+        on.keydown={if event.key == "Enter" and event.repeat { event.prevent_default() }}
+        on.click={performance.take_back()}
+      >
+        "Take back"
+      </button>
+    }
   </div>
 }
