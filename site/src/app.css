@@ -65,6 +65,7 @@ main {
       "dome masthead" 2.75rem
       "dome hours" auto
       "dome notices" auto
+      "dome finale" auto
       "dome panel" 1fr
       "singers panel" auto
       / minmax(0, 1fr) minmax(0, 1.1fr);

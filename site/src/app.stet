@@ -11,6 +11,7 @@ import ./performance
 import ./place
 import ./rules/words
 import ./views/dome { Dome }
+import ./views/finale { Finale }
 import ./views/hours { Hours }
 import ./views/masthead { Masthead }
 import ./views/panels { Panel }
@@ -69,10 +70,12 @@ task report_unreadable_song {
 
 view Page() {
   live choir = performance.turn.choir
+  live result = performance.attempt?.result()
   live shows_draft = performance.is_singing and performance.takes_input
 
   <div
     class="page dark {performance.turn.hour().name}"
+    class.finished={@result is not none}
     role="presentation"
     on.keydown={press(event)}
     on.keyup={focus.follow_release(event)}
@@ -85,6 +88,7 @@ view Page() {
       <main>
         // Stet would put these at the foot of the window, on top of the keys.
         <div class="notices"><Notices/><Notices status/></div>
+        <Finale result={@result}/>
         <Dome echoes={@choir.echoes()} hour={performance.turn.hour()}/>
         <Singers
           choir={@choir}

@@ -94,3 +94,10 @@ pub fn shown_records(tab: BrowserTab) -> Text {
 
   listed.join(" ")
 }
+
+pub fn shown_result(tab: BrowserTab) -> Text { tab.texts(css(".result")).join("") }
+
+pub fn start_again(tab: BrowserTab) {
+  tab.click(css(`[aria-label="Start again"]`))
+  tab.click("Start anew")
+}

@@ -34,3 +34,6 @@ svg { width: 100%; height: auto; overflow: visible; }
   font: 700 52px var(--font-heading);
   text-anchor: middle;
 }
+
+/* The choir shines once it has finished an anthem. */
+:global(.finished) .halo { fill: rgb(240 195 110 / 0.35); stroke: var(--gold); }

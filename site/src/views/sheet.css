@@ -49,7 +49,10 @@ small { color: var(--faint); font-size: 0.68rem; text-align: right; }
 }
 
 .word .held { color: var(--faint); font-weight: 400; }
-svg { width: 100%; height: 30px; }
+.lines { grid-area: 1 / 3; width: 100%; height: 30px; }
+.reached { box-shadow: inset 0 0 0 1px rgb(240 195 110 / 0.55); }
+.star { grid-area: 1 / 3; display: flex; justify-self: end; margin-right: 0.2rem; color: var(--gold); font-size: 0.8rem; }
+.star :global(svg) { fill: currentColor; }
 path { fill: none; stroke: var(--voice); stroke-width: 2; vector-effect: non-scaling-stroke; }
 
 /* Where the toasts are above the keys, the page can't scroll far enough for them to meet. */

@@ -16,6 +16,8 @@ pub view Sheet() {
     Window.scroll("bars", 0, max(rows_above - 4, 0) * row_height)
   }
 
+  live goal_turns = performance.attempt?.reached() else []
+
   <aside aria-label="The song so far">
     <header>
       <h2>"The song"</h2>
@@ -49,7 +51,7 @@ pub view Sheet() {
       for at, bar in performance.bars key at {
         before = performance.bars[max(at - 1, 0)]
         if at == 0 or before.hour != bar.hour { <h3>{bar.hour.title}</h3> }
-        <Row at={at} bar={bar} before={before}/>
+        <Row at={at} bar={bar} before={before} goal={@goal_turns.find(at)}/>
       }
       if performance.bars.size == 1 {
         <p>
@@ -60,12 +62,15 @@ pub view Sheet() {
   </aside>
 }
 
-view Row(at: Int, bar: Bar, before: Bar) {
+// `goal` is the position of the goal that this turn reached, if it reached one.
+view Row(at: Int, bar: Bar, before: Bar, goal: Int?) {
   live word = performance.song.turns[at].choir.word
+  live mark = if goal is some(position) { ", goal {position + 1}" } else { "" }
 
   <button
     class="plain bar"
-    aria-label="Replay from turn {at}, {@word.text()}"
+    class.reached={goal is not none}
+    aria-label="Replay from turn {at}, {@word.text()}{@mark}"
     aria-current={at == performance.position}
     on.click={performance.replay_from(at)}
   >
@@ -78,7 +83,8 @@ view Row(at: Int, bar: Bar, before: Bar) {
         <span class={note.singer.name} class.held={is_held}>"{Char(note.letter)}"</span>
       }
     </span>
-    <svg viewBox="0 0 100 {row_height}" preserveAspectRatio="none" aria-hidden="true">
+    if goal is not none { <span class="star"><Icon name={icons.star}/></span> }
+    <svg class="lines" viewBox="0 0 100 {row_height}" preserveAspectRatio="none" aria-hidden="true">
       for voice, note in bar.notes key voice {
         <path class={note.singer.name} d={line_to(note, before.notes[voice])}/>
       }
