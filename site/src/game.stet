@@ -131,7 +131,8 @@ fn offer(so_far: Song, offered: Draft, hinted: [Text]) -> Advice? {
   none
 }
 
-// Puts a good word in the draft. It won't count as found, unless the player had already sung it.
+// Puts a good word in the draft. It won't count as found, unless the player had already sung it,
+// and in an anthem it always marks the attempt.
 pub fn take_hint() {
   // A hint neither takes a turn nor loses one.
   claim before save(kept, _) { kept == @song }
@@ -144,11 +145,13 @@ pub fn take_hint() {
   // The word that's remembered is the one that the singers show.
   claim before save(_, kept) { kept.has(@draft.over(@turn.choir.word).text()) }
 
-  word = hint.suggest(@song) else return
+  suggested = if @attempt is some(attempt) { hint.guide(attempt) } else { hint.suggest(@song) }
+  word = suggested else return
   @complaint = none
   @draft = Draft.of(word)
   hinted = @hints
-  if not @song.has_sung(word) and not hinted.has(word.text()) {
+  counts = @attempt is not none or not @song.has_sung(word)
+  if counts and not hinted.has(word.text()) {
     save(@song, hinted + [word.text()])
   }
 }

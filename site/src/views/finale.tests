@@ -1,7 +1,7 @@
 import test_tabs { css }
 import ../helpers {
-  FakeSpeaker, enter_words, open_anthem, shown_breaths, shown_echoes, shown_goals, shown_records,
-  shown_result, shown_word, start_again,
+  FakeSpeaker, enter_words, found_and_best, open_anthem, pick_anthem, pick_free_song, shown_breaths,
+  shown_echoes, shown_goals, shown_records, shown_result, shown_word, start_again,
 }
 import ../music/speaker { Speaker }
 import ../rules/anthem { fifth_in_ten }
@@ -55,4 +55,76 @@ test "a song that ends short of its goals has no result" {
   enter_words(tab, "RING-KING-WING")
   expect tab.is_visible("The song has ended") and shown_result(tab) == ""
   expect shown_records(tab) == ""
+}
+
+test "the hints finish each anthem at par, and set no record" {
+  set_time_limit(5m)
+  (number, par) = each(
+    (1, 5),
+    (2, 6),
+    (3, 6),
+    (4, 6),
+    (5, 7),
+    (6, 7),
+    (7, 8),
+    (8, 8),
+    (9, 8),
+    (10, 9),
+    (11, 9),
+    (12, 11),
+  )
+  tab = open_anthem(number)
+  for _ in 0..par {
+    tab.press("?")
+    tab.press("enter")
+  }
+
+  expect shown_result(tab) == "Finished in {par} turns, at par. With hints."
+  expect shown_records(tab) == ""
+}
+
+test "a hint marks the attempt until Start again, whatever is taken back" {
+  tab = open_anthem(1)
+  enter_words(tab, "SKIP")
+  tab.click("Hint")
+  expect shown_word(tab) == "SAIL"
+  tab.click("Take back")
+  tab.click("Mute")
+  tab.reload()
+  enter_words(tab, "SAIL-SAFE-WAVE-CAME-HOME")
+  expect shown_result(tab) == "Finished in 5 turns, at par. With hints."
+    and shown_records(tab) == ""
+  start_again(tab)
+  enter_words(tab, "SAIL-SAFE-WAVE-CAME-HOME")
+  expect shown_result(tab) == "Finished in 5 turns, at par." and shown_records(tab) == "1:5"
+}
+
+test "a hint marks the attempt even if its word has been sung before" {
+  tab = open_anthem(2)
+  enter_words(tab, "SONG-SOUL-MAUL-MATH-WITH-WIRE-YORE-YOUR")
+  tab.click("Hint")
+  tab.click("Sing")
+  expect shown_result(tab) == "Finished in 9 turns. Par is 6. With hints."
+  expect shown_records(tab) == ""
+}
+
+test "a hint after the finish marks the attempt, and leaves the record" {
+  tab = open_anthem(1)
+  enter_words(tab, "SAIL-SAFE-WAVE-CAME-HOME")
+  tab.click("Hint")
+  expect shown_result(tab) == "Finished in 5 turns, at par. With hints."
+  expect shown_records(tab) == "1:5"
+}
+
+test "a hint in one song costs nothing in another" {
+  tab = open_anthem(2)
+  tab.click("Hint")
+  hinted = shown_word(tab)
+  pick_free_song(tab)
+  enter_words(tab, hinted)
+  expect found_and_best(tab) == ["1", "1"]
+  tab.click("Hint")
+  pick_anthem(tab, 1)
+  enter_words(tab, "SAIL-SAFE-WAVE-CAME-HOME")
+  expect shown_records(tab) == "1:5"
 }

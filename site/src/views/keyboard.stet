@@ -11,7 +11,13 @@ pub view Keyboard(choir: Choir) {
       <Keys letters="ASDFGHJKL" choir={choir}/>
       <button
         class="plain key hint"
-        data-tip="A hinted word doesn't count as found"
+        data-tip={
+          if game.attempt is none {
+            "A hinted word doesn't count as found"
+          } else {
+            "An attempt with a hint sets no record"
+          }
+        }
         disabled={game.must_hold}
         on.click={game.take_hint()}
       >
