@@ -5,7 +5,7 @@ import widgets/dialog
 import ./game
 import ./music/score { Bar }
 import ./music/speaker { Speaker }
-import ./rules/anthem { Anthem }
+import ./rules/anthem { Anthem, Attempt }
 import ./rules/song { Song }
 
 // The choir is silent until the player has done something, as browsers insist, and again once the
@@ -19,12 +19,20 @@ pub live is_muted = @muted.value
 
 // A song that came in a link can only be listened to, and leaves the player's own game as it was.
 live link = router.query("song")
-live linked_song = Song.read(@link else "")
+live linked_number = router.query("anthem")
+live linked_attempt = if Anthem.read(@linked_number else "") is some(anthem) {
+  Attempt.read(anthem, @link else "", router.query("hints") is not none)
+} else {
+  none
+}
+
+live linked_song = if @linked_number is none { Song.read(@link else "") } else { @linked_attempt?.song }
 pub live is_guest = @linked_song is not none
-pub live is_link_broken = @link is not none and not @is_guest
+live has_link = @link is not none or @linked_number is not none
+pub live is_link_broken = @has_link and not @is_guest
 
 pub live song = @linked_song else game.song
-pub live attempt = if @is_guest { none } else { game.attempt }
+pub live attempt = if @is_guest { @linked_attempt } else { game.attempt }
 pub live bars = score.compose(@song)
 pub live is_replaying = @playhead is not none
 pub live takes_input = not @is_replaying and not @is_guest and not game.is_over
@@ -61,7 +69,7 @@ pub fn stop_replay() {
 }
 
 pub fn return_to_game() {
-  if @link is not none { router.replace("?") }
+  if @has_link { router.replace("?") }
   @playhead = none
   begin()
 }

@@ -7,7 +7,14 @@ import ./performance
 pub action copy_link() {
   skip if running
 
-  link = "{window.location.origin}{window.location.pathname}?song={performance.song.text()}"
+  // The words come last, so that a link that's cut short can't lose its mark of hints.
+  anthem = match performance.attempt {
+    none => ""
+    some(attempt) =>
+      "anthem={attempt.anthem.number()}&{if attempt.is_hinted { "hints=1&" } else { "" }}"
+  }
+
+  link = "{window.location.origin}{window.location.pathname}?{anthem}song={performance.song.text()}"
   if await Clipboard.write(link) {
     toasts.show("Copied a link that plays this song.", kind: :success)
   } else {

@@ -76,6 +76,11 @@ pub fn Attempt.of(anthem: Anthem, take song: Song, is_hinted: Bool) -> Attempt? 
   Attempt { anthem, song, is_hinted }
 }
 
+// Gives none unless the words are a fair song that opens as the anthem does.
+pub fn Attempt.read(anthem: Anthem, sung: Str, is_hinted: Bool) -> Attempt? {
+  Attempt.of(anthem, try Song.read(sung), is_hinted)
+}
+
 pub fn Attempt.reached(self) -> List<Int> { @anthem.reached(@song.turns) }
 
 // How many turns it took to reach the third goal, whatever has been sung since.

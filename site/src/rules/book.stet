@@ -20,7 +20,7 @@ fn Book.page(self, anthem: Anthem) -> Page {
 // anthems as they were.
 pub fn Book.attempt(self, anthem: Anthem) -> Attempt? {
   page = @page(anthem)
-  Attempt.of(anthem, try Song.read(page.words), not page.hinted.is_empty())
+  Attempt.read(anthem, page.words, not page.hinted.is_empty())
 }
 
 pub fn Book.hinted(self, anthem: Anthem) -> List<Text> { @page(anthem).hinted }

@@ -12,6 +12,7 @@
 
 h2 { margin: 0.4rem 0 0; color: var(--gold); font: clamp(1.2rem, 5vw, 1.55rem) var(--font-heading); }
 p { margin: 0.4rem 0.5rem 0.8rem; font: 1.04rem/1.35 var(--font-heading); text-wrap: balance; }
+b { display: block; color: var(--gold); font-size: 0.95em; font-weight: 400; }
 button { min-height: 2.6rem; padding-inline: 1.1rem; }
 
 .advice {

@@ -52,14 +52,21 @@ view Ending() {
 view Invitation() {
   live turns = performance.song.turns
 
-  <h2>"Someone sent you a song"</h2>
+  <h2>"Someone sent you " if performance.attempt is none { "a song" } else { "an anthem" }</h2>
   <p>
+    if performance.attempt is some(attempt) {
+      <b>"Anthem {attempt.anthem.number()}. {attempt.anthem.text()}"</b>
+    }
     "It goes from {@turns[0].choir.word.text()} to {performance.turn.choir.word.text()} in "
     "{(@turns.size - 1).with_noun("turn", "turns")}, a letter or two at a time."
   </p>
   <div class="row">
     <button class="primary" autofocus on.click={performance.replay_from(0)}>"Listen"</button>
-    <button on.click={performance.return_to_game()}>"Sing your own"</button>
+    if performance.attempt is some(attempt) {
+      <button on.click={performance.open(attempt.anthem)}>"Try this anthem"</button>
+    } else {
+      <button on.click={performance.return_to_game()}>"Sing your own"</button>
+    }
   </div>
 }
 
