@@ -99,8 +99,18 @@ task follow_attempt {
   clear_draft()
 }
 
+// A tab that has been frozen hasn't heard of another's turns or hints in this anthem. This takes
+// them in, and returns false if the song isn't the one that the player was looking at.
+pub fn catch_up() -> Bool {
+  if place.anthem is none { return true }
+  shown = copy @song
+  @book_saved.read_again()
+  @song == shown
+}
+
 // Sings the draft. It's cleared even if it's refused, so that the next try can be typed at once.
 pub fn sing() {
+  if not catch_up() { return }
   @complaint = offer(@song, @draft, @hints)
   @draft = Draft()
   if @complaint is none { keep_best() }
@@ -145,15 +155,14 @@ pub fn take_hint() {
   // The word that's remembered is the one that the singers show.
   claim before save(_, kept) { kept.has(@draft.over(@turn.choir.word).text()) }
 
+  if not catch_up() { return }
   suggested = if @attempt is some(attempt) { hint.guide(attempt) } else { hint.suggest(@song) }
   word = suggested else return
   @complaint = none
   @draft = Draft.of(word)
   hinted = @hints
   counts = @attempt is not none or not @song.has_sung(word)
-  if counts and not hinted.has(word.text()) {
-    save(@song, hinted + [word.text()])
-  }
+  if counts and not hinted.has(word.text()) { save(@song, hinted + [word.text()]) }
 }
 
 // Only an anthem's turns can be taken back.
@@ -165,7 +174,7 @@ pub fn take_back() {
       and kept == @hints
   }
 
-  if place.anthem is none { return }
+  if place.anthem is none or not catch_up() { return }
   clear_draft()
   if @song.turns.size == 1 { return }
   var shorter = copy @song

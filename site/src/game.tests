@@ -1,7 +1,8 @@
 import test_tabs { BrowserTab, css, open_tab, wait }
 import ./helpers {
-  FakeSpeaker, dark_keys, found_and_best, heard_words, open_game, shown_breaths, shown_echoes, shown_hour,
-  shown_word, enter_words, type_letters,
+  FakeSpeaker, dark_keys, found_and_best, heard_words, open_anthem, open_game, pick_anthem,
+  pick_free_song, shown_records, shown_result, shown_breaths, shown_echoes, shown_hour, shown_word,
+  enter_words, type_letters,
 }
 import ./music/speaker { Speaker }
 import ./rules/song { dead_end, model_breath, model_echo, whole_night }
@@ -345,4 +346,105 @@ test "with storage full, the best score lasts as long as the page does" {
   enter_words(tab, "LONE-LORE")
   for deed in [Deed.new_song, :own_word] { perform(tab, deed) }
   expect found_and_best(tab) == ["1", "3"]
+}
+
+// Stores an attempt at the first anthem, as another tab would while this one is frozen.
+fn store_unheard(tab: BrowserTab, page: Str) {
+  tab.store(:local, "dome.anthems", `{"pages":{"ship":` + page + "}}", is_heard: false)
+}
+
+test "a tab that slept through a hint doesn't set a record with that attempt" {
+  tab = open_anthem(1)
+  enter_words(tab, "SAIL-SAFE-WAVE-CAME")
+  store_unheard(tab, `{"words":"SHIP-SAIL-SAFE-WAVE-CAME","hinted":["HOME"]}`)
+  if each(true, false) {
+    tab.click("Take back")
+    enter_words(tab, "CAME")
+  }
+
+  enter_words(tab, "HOME")
+  expect shown_result(tab) == "Finished in 5 turns, at par. With hints."
+    and shown_records(tab) == ""
+}
+
+test "a tab that slept through some turns shows them, and doesn't overwrite them" {
+  tab = open_anthem(1)
+  store_unheard(tab, `{"words":"SHIP-SAIL-SAFE","record":5}`)
+  type_letters(tab, "SKIP")
+  button = each("Sing", "Hint", "Take back", "Start again")
+  tab.click(button)
+  if button == "Start again" { tab.click("Keep singing") }
+  tab.click("Mute")
+  tab.reload()
+  expect shown_word(tab) == "SAFE" and shown_records(tab) == "1:5"
+}
+
+// What's sung in the free song, and in the first two anthems, where it makes par.
+const scripts: List<Text> = [
+  "SING-WING-WITH-BOTH-BOAR-YOUR-SOUL",
+  "SHIP-SAIL-SAFE-WAVE-CAME-HOME",
+  "SING-WING-WITH-BOTH-BOAR-YOUR-SOUL",
+]
+
+type Move = open(u8) | sing_one | sing_all | hint | take_back | start_again | reload
+data Progress { turns: Int = 0, is_hinted: Bool = false, has_record: Bool = false }
+
+test "whatever two tabs do, each song changes only by what's done in it" (
+  moves: [(Bool, Move); 8],
+) {
+  set_time_limit(5m)
+  tabs = [open_anthem(1), open_tab("/")]
+  tabs[0].click("Mute")
+  var places = [1, 1], songs = List.filled(3, Progress {})
+  for (is_second, move) in moves {
+    who = if is_second { 1 } else { 0 }
+    (tab, at) = (tabs[who], places[who])
+    script = scripts[at].split('-').list()
+    edit progress = songs[at]
+    match move {
+      :open(pick) => {
+        places[who] = pick % 3
+        if places[who] == 0 { pick_free_song(tab) } else { pick_anthem(tab, places[who]) }
+      }
+      :sing_one | :sing_all => while progress.turns < script.size - 1 {
+        progress.turns += 1
+        enter_words(tab, script[progress.turns])
+        if progress.turns == script.size - 1 and not progress.is_hinted {
+          progress.has_record = true
+        }
+
+        if move is :sing_one { break }
+      }
+      :hint => {
+        tab.press("?")
+        tab.press("escape")
+        progress.is_hinted = true
+      }
+      :take_back => if at > 0 {
+        tab.click("Take back")
+        progress.turns = max(progress.turns - 1, 0)
+      }
+      :start_again => if at > 0 {
+        tab.click("Start again")
+        if progress.turns > 0 { tab.click("Start anew") }
+        progress = Progress { has_record: progress.has_record }
+      }
+      :reload => tab.reload()
+    }
+
+    for watcher, place in places {
+      sung = scripts[place].split('-').list()
+      now = songs[place]
+      expect tabs[watcher].texts(css(".bar .word")).join("-") == sung[..=now.turns].join("-")
+      expect shown_result(tabs[watcher])
+        == if place == 0 or now.turns < sung.size - 1 {
+          ""
+        } else {
+          "Finished in {now.turns} turns, at par.{if now.is_hinted { " With hints." } else { "" }}"
+        }
+    }
+  }
+
+  records = [(1, "1:5"), (2, "2:6")].filter(((at, _)) => songs[at].has_record).map(it => it.1)
+  for tab in tabs { expect shown_records(tab) == records.join(" ") }
 }

@@ -87,6 +87,7 @@ pub fn take_back() {
 pub action start_new_song() {
   skip if running
 
+  _ = game.catch_up()
   if game.song.turns.size > 1 {
     is_sure = await dialog.confirm(
       if game.attempt is none { "Start a new song?" } else { "Start this anthem again?" },
