@@ -5,14 +5,17 @@ import sys
 
 sys.dont_write_bytecode = True
 from chromium import blank_tab, expect
-from songs import DEAD_END, NIGHT
+from songs import DEAD_END, FINISHED_NIGHT, NIGHT
 
 # The first three are the phones that the owner named. All but the last two have touch screens.
 SIZES = [(320, 568), (390, 760), (844, 390), (360, 640), (667, 375), (768, 1024), (1060, 600), (1280, 800)]
 
-# Each is a song and then a turn. They give the longest advice, the longest banner for an hour, and
-# a full dome with a score of two digits.
-SCENES = [(DEAD_END[:-5], "iffy"), (NIGHT[:39], "most"), (NIGHT[:-5], "home")]
+# Each is a song, a turn and whether it's in the second anthem. They give the longest advice, the
+# longest banner for an hour, a full dome with a score of two digits, and the longest result.
+SCENES = [
+    (DEAD_END[:-5], "iffy", False), (NIGHT[:39], "most", False), (NIGHT[:-5], "home", False),
+    (DEAD_END[:-5], "iffy", True), (FINISHED_NIGHT[:-5], FINISHED_NIGHT[-4:].lower(), True),
+]
 
 # Time stands still for whatever would go away by itself, and nothing can be saved.
 STANDSTILL = """{
@@ -28,10 +31,10 @@ FAULTS = """() => {
   const faults = [], all = selector => [...document.querySelectorAll(selector)]
   const box = it => it.getBoundingClientRect(), name = it => it.ariaLabel ?? it.textContent
   const overlap = (a, b) => a.left < b.right - 0.5 && b.left < a.right - 0.5 && a.top < b.bottom - 0.5 && b.top < a.bottom - 0.5
-  const notices = all("[role=alert], #notices p, .toast, .herald").filter(it => it.checkVisibility())
+  const notices = all("[role=alert], #notices p, .toast, .herald, .result").filter(it => it.checkVisibility())
 
   scrollTo(0, 0)
-  for (const part of [...all(".echo text, .singer, .advice, .key, .tools button"), ...notices]) {
+  for (const part of [...all(".echo text, .singer, .advice, .key, .tools button, .goal, section dd, .take-back"), ...notices]) {
     const { left, top, right, bottom, width, height } = box(part)
     if (!width || left < 0 || top < 0 || right > innerWidth || bottom > innerHeight) faults.push(`${name(part)} is out of view`)
     for (const notice of notices) {
@@ -90,11 +93,15 @@ def add_toast(tab):
 with blank_tab() as tab:
     tab.run_before_each_page(STANDSTILL)
     tab.visit()
-    for song, word in SCENES:
-        tab.run(f"store.call(localStorage, 'dome.game', {json.dumps(json.dumps({'words': song}))})")
+    for song, word, is_anthem in SCENES:
+        book = {"pages": {"sing": {"words": song, "hinted": ["WITH"]}}}
+        key, saved = ("dome.anthems", book) if is_anthem else ("dome.game", {"words": song})
+        tab.run(f"store.call(localStorage, '{key}', {json.dumps(json.dumps(saved))})")
+        tab.run(f"store.call(sessionStorage, 'dome.anthem', '{2 if is_anthem else 0}')")
         tab.visit()
         tab.press("Escape")
         tab.wait_until("document.querySelector('.keyboard')")
+        tab.wait_for_text("Take back" if is_anthem else "FOUND")
         check(tab, f"before {word}")
 
         add_toast(tab)

@@ -9,3 +9,10 @@ NIGHT = (
 
 # After this, the echoes block every word although nobody is exhausted.
 DEAD_END = "SING-BINS-BASS-BALL-DOLL-DORM-DODO-UNDO-INTO-INKY-IFFY"
+
+# This finishes the second anthem in 21 turns, and reaches Dawn with its last word.
+FINISHED_NIGHT = (
+    "SING-BINS-BASS-BALL-DOLL-DORM-DODO-UNDO-INTO-INKY-IFFY-IFFY-DEFY-DEAD-BEAD-BAAS-BATH-WITH-"
+    "GOTH-GOUT-YOUR-SOUL-MAUL-FALL-WELL-WEEP-DEED-TEEN-TOON-ROOM-ZOOS-SOBS-SAYS-SAIL-SACK-DECK-"
+    "DUNK-PUNT-TUFT-TOOT-BOOM-BOOR"
+)

@@ -1,8 +1,8 @@
 import test_tabs { BrowserTab, css, open_tab, role, wait }
 import ./music/speaker { Speaker }
 import ./helpers {
-  FakeSpeaker, dark_keys, heard_words, open_game, shown_advice, shown_breaths, shown_echoes,
-  shown_word, enter_words, type_letters,
+  FakeSpeaker, dark_keys, heard_words, open_anthem, open_game, shown_advice, shown_breaths,
+  shown_echoes, shown_word, enter_words, type_letters,
 }
 
 with test_tabs, Speaker = FakeSpeaker {}
@@ -461,6 +461,25 @@ test "a phone shows all of the game at once, even when it can't be saved" {
       expect box.x >= 0.0 and box.x + box.width <= F64(width)
       expect box.y >= 0.0 and box.y + box.height <= F64(height)
       expect not notice.overlaps(box)
+    }
+  }
+}
+
+test "a phone shows an anthem's goals, Turns, Par and Take back along with all of the game" {
+  set_time_limit(120s)
+  (width, height) = each((320, 568), (390, 760), (844, 390))
+  tab = open_anthem(1)
+  tab.resize(width, height)
+  enter_words(tab, "SAIL-SAFE")
+  wait(2s)
+  for part in [
+    ".goal", ".anthem dt", ".anthem dd", ".take-back", ".echo text", ".singer", ".advice", ".key",
+  ] {
+    boxes = tab.bounding_boxes(css(part))
+    expect not boxes.is_empty()
+    for box in boxes {
+      expect box.x >= 0.0 and box.width > 0.0 and box.x + box.width <= F64(width)
+      expect box.y >= 0.0 and box.y + box.height <= F64(height)
     }
   }
 }

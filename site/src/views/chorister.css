@@ -37,3 +37,8 @@ svg { width: 100%; height: auto; overflow: visible; }
 
 /* The choir shines once it has finished an anthem. */
 :global(.finished) .halo { fill: rgb(240 195 110 / 0.35); stroke: var(--gold); }
+
+/* On a small phone, the singers make room for the goals along with a notice or a toast. */
+@media (width < 34rem) and (height < 44rem) {
+  :global(.page:has(.anthem):has(.toast, .notices [role])) svg { width: 3.1rem; }
+}

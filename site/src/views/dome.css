@@ -69,6 +69,11 @@ stop, .wall, .stars { transition: stop-color 4s, fill 4s, opacity 4s; }
   :global(.page:has(.toast)) .herald { display: none; }
 }
 
+/* In a short window, so has an anthem's result. */
+@media (width < 34rem) and (height < 44rem), (width >= 66rem) and (height < 44rem) {
+  :global(.finished) .herald { display: none; }
+}
+
 @media (width < 66rem) and (height < 34rem) and (orientation: landscape) {
   .dome { padding-top: var(--toast-room); }
 }

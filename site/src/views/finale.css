@@ -1,6 +1,8 @@
 .finale { grid-area: finale; }
 
 .result {
+  position: relative;
+  z-index: 2;
   display: flex;
   align-items: center;
   gap: 0.6em;
@@ -42,7 +44,7 @@ i {
 
 @keyframes proclaim { from { scale: 0.6; opacity: 0; } 40% { scale: 1.06; box-shadow: 0 0 4em 1em rgb(240 195 110 / 0.8); } }
 @keyframes bloom { 12%, 60% { opacity: 1; } }
-@keyframes ascend { 15%, 70% { opacity: 1; } to { top: 0; rotate: 180deg; } }
+@keyframes ascend { 15%, 70% { opacity: 1; } to { top: 15%; rotate: 180deg; } }
 
 @media (width < 27rem), (width < 66rem) and (height < 34rem) {
   .result :global(svg) { display: none; }
@@ -50,4 +52,10 @@ i {
 
 @media (width >= 66rem) {
   .result { margin-block: 0.6rem 0.4rem; padding-block: 0.3em; font-size: clamp(1.2rem, 1.9vw, 1.7rem); }
+}
+
+/* A short dome can't spare any height, but has room for this above its echoes. */
+@media (width >= 66rem) and (height < 44rem) {
+  .finale { height: 0; }
+  .result { margin-block: 0.3rem 0; padding-block: 0.15em; font-size: 1.1rem; }
 }

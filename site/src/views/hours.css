@@ -20,6 +20,11 @@ dl div { display: flex; align-items: baseline; gap: 0.35rem; }
 dt { color: var(--faint); font-size: 0.7rem; letter-spacing: 0.12em; text-transform: uppercase; }
 dd { margin: 0; font: 1.1rem/1 var(--font-heading); }
 
+/* A small phone has no room for the night's progress along with the goals and a notice or a toast. */
+@media (width < 34rem) and (height < 44rem), (width < 66rem) and (height < 34rem) {
+  :global(.page:has(.anthem):has(.toast, .notices [role])) :is(ol, p) { display: none; }
+}
+
 @media (width >= 66rem) {
   section {
     align-self: end;
@@ -38,4 +43,10 @@ dd { margin: 0; font: 1.1rem/1 var(--font-heading); }
   dl { order: -1; gap: 2rem; }
   dl div { flex-direction: column; gap: 0.1rem; }
   dd { font-size: 2.4rem; }
+}
+
+/* In a short window, the goals take the room that's between the hours. */
+@media (width >= 66rem) and (height < 44rem) {
+  section:has(:global(.anthem)) { gap: 0.5rem; padding-block: 0.7rem; }
+  section:has(:global(.anthem)) ol { gap: 0.1rem; }
 }
