@@ -23,7 +23,7 @@ const config = site.Config { base: "./" }
 with Speaker = WebSpeaker {}
 
 // Nothing else on the page may change the saved game, so every turn goes through `game.offer`.
-claim never uses game.save except [game.offer, game.take_hint, game.take_back, game.start_over]
+claim never uses game.save except [game.offer, game.give_hint, game.undo_turn, game.start_over]
 
 claim never uses Storage.set except [
   game.save,
@@ -31,6 +31,9 @@ claim never uses Storage.set except [
   performance.toggle_mute,
   place.remember,
 ]
+
+// The anthems are saved together, so a save from an old copy would undo what another tab had done.
+claim before game.save(_, _) { game.catch_up returned _ }
 
 // A song that has even one turn is thrown away only when the player has said that it may be.
 claim before game.start_over() { dialog.confirm returned true or game.song.turns.size == 1 }

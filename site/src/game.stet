@@ -99,8 +99,8 @@ task follow_attempt {
   clear_draft()
 }
 
-// A tab that has been frozen hasn't heard of another's turns or hints in this anthem. This takes
-// them in, and returns false if the song isn't the one that the player was looking at.
+// A tab that has been frozen hasn't heard of another's turns, hints or records in the anthems. This
+// takes them in, and returns false if the song isn't the one that the player was looking at.
 pub fn catch_up() -> Bool {
   if place.anthem is none { return true }
   shown = copy @song
@@ -141,9 +141,13 @@ fn offer(so_far: Song, offered: Draft, hinted: [Text]) -> Advice? {
   none
 }
 
+pub fn take_hint() {
+  if catch_up() { give_hint() }
+}
+
 // Puts a good word in the draft. It won't count as found, unless the player had already sung it,
 // and in an anthem it always marks the attempt.
-pub fn take_hint() {
+fn give_hint() {
   // A hint neither takes a turn nor loses one.
   claim before save(kept, _) { kept == @song }
 
@@ -155,7 +159,6 @@ pub fn take_hint() {
   // The word that's remembered is the one that the singers show.
   claim before save(_, kept) { kept.has(@draft.over(@turn.choir.word).text()) }
 
-  if not catch_up() { return }
   suggested = if @attempt is some(attempt) { hint.guide(attempt) } else { hint.suggest(@song) }
   word = suggested else return
   @complaint = none
@@ -165,8 +168,12 @@ pub fn take_hint() {
   if counts and not hinted.has(word.text()) { save(@song, hinted + [word.text()]) }
 }
 
-// Only an anthem's turns can be taken back.
 pub fn take_back() {
+  if catch_up() { undo_turn() }
+}
+
+// Only an anthem's turns can be taken back.
+fn undo_turn() {
   // Just the latest turn goes, and a hint's mark stays.
   claim before save(shorter, kept) {
     place.anthem is not none
@@ -174,7 +181,7 @@ pub fn take_back() {
       and kept == @hints
   }
 
-  if place.anthem is none or not catch_up() { return }
+  if place.anthem is none { return }
   clear_draft()
   if @song.turns.size == 1 { return }
   var shorter = copy @song
@@ -183,6 +190,7 @@ pub fn take_back() {
 }
 
 pub fn start_over() {
+  _ = catch_up()
   clear_draft()
   if place.anthem is some(anthem) { return save(Song(anthem.opening()), []) }
   others = words.openings.filter(word => word != @song.turns[0].choir.word)
@@ -195,7 +203,11 @@ pub fn start_over() {
 fn save(song: Song, hinted: [Text]) {
   match place.anthem {
     none => @saved.set(SavedGame { words: song.text(), hinted })
-    some(anthem) => @book_saved.change(it => it.keep(anthem, song, hinted))
+    some(anthem) => {
+      var changed = copy @book
+      changed.keep(anthem, song, hinted)
+      @book_saved.set(changed)
+    }
   }
 }
 

@@ -379,6 +379,18 @@ test "a tab that slept through some turns shows them, and doesn't overwrite them
   expect shown_word(tab) == "SAFE" and shown_records(tab) == "1:5"
 }
 
+test "a tab that slept through another anthem leaves that one as it is" {
+  tab = open_anthem(2)
+  enter_words(tab, "SONG")
+  button = each("Sing", "Hint", "Take back", "Start anew")
+  type_letters(tab, "LONG")
+  if button == "Start anew" { tab.click("Start again") }
+  store_unheard(tab, `{"words":"SHIP-SAIL","record":5},"sing":{"words":"SING-SONG"}`)
+  tab.click(button)
+  pick_anthem(tab, 1)
+  expect shown_word(tab) == "SAIL" and shown_records(tab) == "1:5"
+}
+
 // What's sung in the free song, and in the first two anthems, where it makes par.
 const scripts: List<Text> = [
   "SING-WING-WITH-BOTH-BOAR-YOUR-SOUL",

@@ -49,7 +49,9 @@ pub fn heard_words() -> Text {
     .join("-")
 }
 
-pub fn shown_hour(tab: BrowserTab) -> List<Text> { tab.texts(css(`li[aria-current="true"] .title`)) }
+pub fn shown_hour(tab: BrowserTab) -> List<Text> {
+  tab.texts(css(`li[aria-current="true"] .title`))
+}
 
 pub fn found_and_best(tab: BrowserTab) -> List<Text> { tab.texts(css("section dd")) }
 

@@ -20,13 +20,19 @@ pub live is_muted = @muted.value
 // A song that came in a link can only be listened to, and leaves the player's own game as it was.
 live link = router.query("song")
 live linked_number = router.query("anthem")
+
 live linked_attempt = if Anthem.read(@linked_number else "") is some(anthem) {
   Attempt.read(anthem, @link else "", router.query("hints") is not none)
 } else {
   none
 }
 
-live linked_song = if @linked_number is none { Song.read(@link else "") } else { @linked_attempt?.song }
+live linked_song = if @linked_number is none {
+  Song.read(@link else "")
+} else {
+  @linked_attempt?.song
+}
+
 pub live is_guest = @linked_song is not none
 live has_link = @link is not none or @linked_number is not none
 pub live is_link_broken = @has_link and not @is_guest

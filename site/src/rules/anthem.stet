@@ -78,6 +78,15 @@ pub fn Attempt.of(anthem: Anthem, take song: Song, is_hinted: Bool) -> Attempt? 
 
 // Gives none unless the words are a fair song that opens as the anthem does.
 pub fn Attempt.read(anthem: Anthem, sung: Str, is_hinted: Bool) -> Attempt? {
+  claim every song: Song {
+    if Song.read(sung) == song and song.turns[0].choir.word == anthem.opening() {
+      result is some(read_back)
+        and read_back.anthem == anthem
+        and read_back.song == song
+        and read_back.is_hinted == is_hinted
+    }
+  }
+
   Attempt.of(anthem, try Song.read(sung), is_hinted)
 }
 

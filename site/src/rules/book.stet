@@ -1,7 +1,7 @@
 // The player's attempt at each anthem, and their record for it, as they're saved.
 import json { Json }
 import ./anthem { Anthem, Attempt }
-import ./song { Song }
+import ./song { Song, reads_back }
 
 data Page { words: Text, hinted: List<Text> = [], record: Int? = none }
 Page is Json
@@ -45,6 +45,7 @@ pub fn Book.keep(edit self, anthem: Anthem, song: Song, hinted: [Text]) {
     @record(anthem) is some(now) and now <= turns
   }
 
+  proof reads_back(song)
   var record = @record(anthem)
   if hinted.is_empty() and anthem.reached(song.turns).get(2) is some(turns) {
     record = min(turns, record else turns)

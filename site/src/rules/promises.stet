@@ -10,15 +10,16 @@ pub proof fn counts_different_words(song: Song, turn: Int) {
     == range_list(1, turn + 1).count(at => is_first_time(song.turns, at))
 }
 
-// The choir, the hour, the goals and the music are all worked out from the song.
+// Taking back a turn gives the song that there was before it. The choir, the hour, the goals and
+// the music are all worked out from that.
 pub proof fn takes_back(song: Song, word: Word) {
   require song.latest().choir.allows(word)
   claim sung_and_taken_back(song, word) == song
 }
 
-spec fn sung_and_taken_back(song: Song, word: Word) -> Song {
-  var changed = song
-  _ = changed.sing(word)
+fn sung_and_taken_back(song: Song, word: Word) -> Song? {
+  var changed = copy song
+  if not changed.sing(word) { return none }
   changed.take_back()
   changed
 }

@@ -52,7 +52,9 @@ view Ending() {
 view Invitation() {
   live turns = performance.song.turns
 
-  <h2>"Someone sent you " if performance.attempt is none { "a song" } else { "an anthem" }</h2>
+  <h2>
+    "Someone sent you " if performance.attempt is none { "a song" } else { "an anthem" }
+  </h2>
   <p>
     if performance.attempt is some(attempt) {
       <b>"Anthem {attempt.anthem.number()}. {attempt.anthem.text()}"</b>
