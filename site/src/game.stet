@@ -23,10 +23,13 @@ live saved = storage.slot(
 
 live best_saved = storage.slot("dome.best", 0)
 
-live book_saved = storage.slot("dome.anthems", Book())
+live book_saved = storage.slot("dome.anthems", Book(), on.outside_change: follow_book())
 pub live book = @book_saved.value
 
 pub var draft = Draft()
+
+// The book as this tab last saved it or heard of it.
+var known_book = @book
 
 // Why the word that was last offered was refused. It stays until the player types again.
 var complaint: Advice? = none
@@ -93,10 +96,12 @@ pub fn open(anthem: Anthem?) {
 }
 
 // Another tab's turn spoils the draft only if it's in this anthem.
-task follow_attempt {
-  restart on @attempt?.song
+fn follow_book() {
+  if place.anthem is some(anthem) and @known_book.attempt(anthem)?.song != @kept_attempt?.song {
+    clear_draft()
+  }
 
-  clear_draft()
+  @known_book = @book
 }
 
 // A tab that has been frozen hasn't heard of another's turns, hints or records in the anthems. This
@@ -207,6 +212,7 @@ fn save(song: Song, hinted: [Text]) {
       var changed = copy @book
       changed.keep(anthem, song, hinted)
       @book_saved.set(changed)
+      @known_book = changed
     }
   }
 }

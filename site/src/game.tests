@@ -374,6 +374,7 @@ test "a tab that slept through some turns shows them, and doesn't overwrite them
   button = each("Sing", "Hint", "Take back", "Start again")
   tab.click(button)
   if button == "Start again" { tab.click("Keep singing") }
+  expect shown_word(tab) == "SAFE"
   tab.click("Mute")
   tab.reload()
   expect shown_word(tab) == "SAFE" and shown_records(tab) == "1:5"

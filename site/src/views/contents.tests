@@ -73,12 +73,15 @@ test "a reload returns to this tab's song, and a new tab opens the last that was
 
 test "another tab's turn clears a draft only in the same song" {
   (tab, other) = (open_anthem(1), open_game())
-  type_letters(tab, "SK")
+  enter_words(tab, "SKIP")
+  tab.click("Mute")
+  if each(true, false) { tab.reload() }
+  type_letters(tab, "SL")
   pick_free_song(other)
   enter_words(other, "SONG")
   pick_anthem(other, 2)
   enter_words(other, "SONG")
-  expect shown_word(tab) == "SKIP"
+  expect shown_word(tab) == "SLIP"
   pick_anthem(other, 1)
   enter_words(other, "SAIL")
   expect shown_word(tab) == "SAIL"

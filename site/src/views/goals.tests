@@ -70,7 +70,7 @@ test "Take back clears the draft, stops at the opening, and is only in anthems" 
 test "the goals follow a replay, and Take back stops it and undoes the latest turn" {
   tab = open_anthem(1)
   enter_words(tab, "SAIL-SAFE-WAVE")
-  tab.click("Replay from turn 1, SAIL")
+  tab.click("Replay from turn 1, SAIL, goal 1")
   expect shown_goals(tab) == "Sung SAIL, Next WAVE, Then HOME, Turns 1, Par 5"
   tab.click("Take back")
   expect shown_word(tab) == "SAFE" and tab.is_visible("Sing")
