@@ -24,7 +24,7 @@ It's written in Stet, whose pages are experimental. It has only been tried in Ch
 Type a word and press Enter, or pick a singer, a letter and Sing. The arrow keys move between the
 singers, Backspace and Escape take letters back, and ? gives a hint. Beside the choir, the song is
 written out as it grows. You can replay it from the start or from any turn, download its first ten
-minutes as a WAV file, or copy a link that plays it. The game and your best score stay in the browser.
+minutes as a WAV file, or copy a link that plays it. Your songs, scores and records stay in the browser.
 One free song is kept, so a new song asks before it replaces one, even one that has ended.
 
 Letters run on from the Bass, or from a singer that you pick, to the Soprano, even over a full draft.
@@ -79,7 +79,12 @@ the goals, Turns and Par take the place of Found and Best.
   hold its chord. A hint marks the attempt until Start again, whatever is taken back, and a marked
   attempt's result adds "With hints." and sets no record.
 - **A link** shows the anthem and any result, and offers the visitor their own attempt at it.
-  Listening changes no attempt or record.
+  Listening changes no attempt or record, and Start again isn't offered over a link.
+
+The written song stars the goals, and they and Turns follow a replay. A click on Take back leaves the
+focus where it was, so that an Enter too many can't undo a word. On a small phone, a notice or a
+toast hides the night's progress and shrinks the singers, so that the goals stay in view. In a short
+window, the result takes the place of the hour's banner.
 
 ## What's proved
 
@@ -88,12 +93,13 @@ These hold for every game, including one that's read from storage or from a link
 - A word is accepted exactly when it's listed, changes one or two letters, has no echoing letter and
   relieves every exhausted singer. The one exception is the held chord, which is accepted exactly
   when no word is and everyone has breath.
-- Straight after a letter or a hint has left the draft full, four more letters make just that word.
-  Picking a singer and giving them a letter changes nobody else's.
+- Straight after the Soprano's letter or a hint, four more letters make just that word. Letters run
+  on from a picked singer to the Soprano over any draft, and change nobody else's.
 - When the page offers a word, it saves one more turn with just that word if it's accepted, and
-  nothing if it's refused. Nothing else is ever saved, except the best score and by a hint, a new
-  song or Mute.
-- A new song replaces one that has a turn in it only after the player has said yes to a question.
+  nothing if it's refused. Nothing else is ever saved, except the best score, which song is open,
+  and by a hint, Take back, a new song, Start again or Mute.
+- New song and Start again replace a song that has a turn in it only after the player has said yes
+  to a question.
 - The advice never objects to a word that would be accepted, or approves of one that wouldn't, and
   it marks as urgent any change that would end the song. The reason picked for a refusal is true.
 - A song opens with full breath and no echoes. On each turn, a held letter costs exactly one unit and
@@ -109,8 +115,14 @@ These hold for every game, including one that's read from storage or from a link
 - A hint is a legal word, and there is one whenever any word is legal. Taking it leaves the song's
   turns as they were, and the list of hints that it saves has that word and all the earlier ones.
 - Every song reads back from its text as the same song, and any other text gives just the words that
-  it spells, or no song. Reading a song, choosing a hint, advising on a draft and composing the
-  music never panic.
+  it spells, or no song. Reading a song, choosing the free song's hint, advising on a draft and
+  composing the music never panic.
+- An anthem's goal is reached at the first turn that sings it after the one before, and at no other.
+- Taking back a turn gives exactly the song that there was before it, and so the same word, breaths,
+  echoes, hour and goals. Take back saves only in an anthem, and then just that song and its hints.
+- An attempt that's put in the book comes back as the same song with the same mark, and changes no
+  other anthem's attempt or record. Its own record never gets worse, changes only to a finish
+  without hints, and is then no worse than any such finish.
 - The music has a bar for each turn, with that turn's letters, breaths, hour and echoes. A singer's
   pitch changes exactly when their letter does.
 - Going from one bar to the next, the synthesizer starts a breath and a new voice for each singer
@@ -121,7 +133,9 @@ The proofs stop at these places, and what's beyond each is only tested:
 - **The screen.** No proof says what a view draws, or how a sentence is worded.
 - **The page's state.** That each key reaches the draft, when Enter sings, that `game.sing` offers
   that draft on the current song, and that `game.save` writes what it's given. The same goes for
-  when a hint is saved, what a new song saves, and the best score.
+  when a hint is saved, what a new song saves, and the best score, and for which song a save goes
+  to and how the book is stored.
+- **The search.** That the pars are right, and that an anthem's hint leads where it should.
 - **The sound.** Which bar is played and when, its timing and levels, and all that Web Audio does.
 - **The word list.** "Listed" means whatever is read from words.txt.
 
@@ -132,11 +146,17 @@ The proofs stop at these places, and what's beyond each is only tested:
   compared with a plain model that works from the words alone, both in the rules and on the page.
 - That hints earn no points and the best score never falls, through new songs, reloads, full storage
   and a record that another tab set.
+- That every anthem can be finished in its par and no fewer, by two separate searches of every way.
+  An anthem's hints are compared with plain searches, and timed in the built site, where the slowest
+  took under a fifth of a second on a desktop processor (test/hinting.py).
+- That any hint marks an attempt, that Take back restores the chord, and that nothing done in one
+  song changes another, through reloads, links, two tabs at once and a tab that has been frozen.
 - That the word, the breaths and up to sixteen echoes can really be seen, by their pixels, at Vespers
   and at Dawn in three sizes of window, and in high-contrast themes (test/seeing.py).
-- That in eight sizes of window from 320 by 568 up, with a failed save, toasts and the hour's banner,
-  all that's needed for play is in view and uncovered, no text is under 10 pixels or runs into other
-  text, and no key is under 24 by 32. No real phone has been tried (test/reaching.py).
+- That in eight sizes of window from 320 by 568 up, with a failed save, toasts, the hour's banner
+  and an anthem's result, all that's needed for play is in view and uncovered, no text is under 10
+  pixels or runs into other text, and no key is under 24 by 32. No real phone has been tried
+  (test/reaching.py).
 - What a player hears, measured on its way to the speakers: the chord and its changes, an echo, a
   replay, and that Mute silences everything within a quarter of a second (test/hearing.py).
 - That the downloaded sound has the score's notes at their times, a breath for just the singers who
@@ -151,20 +171,23 @@ The word list was written by hand and wasn't checked against a dictionary, so it
 words. It's in site/src/rules/words.txt. A few tests count the words that fit, and may need new
 numbers if it changes. A change can also spoil links and saved songs: those that have a word that
 was removed, or a held chord that an added word would have spared. The page then says so, and keeps
-the saved text in the browser under "dome.game.unread".
+the saved text in the browser under "dome.game.unread". A spoiled attempt at an anthem starts again,
+with no copy kept, and its record stays. A new word can also lower a par, which the tests will catch.
 
 ## The code
 
 | In site/src | |
 |-|-|
-| rules/ | Words, turns, hours, songs, the half-typed word and hints. None of it knows about the page. promises.stet has the proofs that span many turns |
+| rules/ | Words, turns, hours, songs, the half-typed word, hints, and the anthems with their book and their search. None of it knows about the page. promises.stet has the proofs that span many turns |
 | music/ | Harmony and the score, which depend only on the words, and the synthesizer that sings them |
 | game.stet, advice.stet | The game in progress, and the sentence under the choir |
+| place.stet | Which song this tab is in |
 | focus.stet | Whether Tab put the focus where it is, which Enter goes by |
 | performance.stet, sharing.stet | What's seen and heard now, replays, links and downloads |
 | views/, app.stet | The drawing, the layout and the keys |
 
 The page keeps its own colors in a high-contrast theme, since the dome behind everything is dark.
 
-It uses Stet's look, icons, dialogs, notices, toasts and tooltips. It leaves widgets/shortcuts,
-because the keys here are mostly letters being typed, and not commands to list in a palette.
+It uses Stet's look, icons, dialogs, notices, toasts, tooltips and data table. It leaves
+widgets/shortcuts, because the keys here are mostly letters being typed, and not commands to list in
+a palette. It leaves extra/undo, because a song is already its own history, which outlasts a reload.
