@@ -24,11 +24,11 @@ It's written in Stet, whose pages are experimental. It has only been tried in Ch
 Type a word and press Enter, or pick a singer, a letter and Sing. The arrow keys move between the
 singers, Backspace and Escape take letters back, and ? gives a hint. Beside the choir, the song is
 written out as it grows. You can replay it from the start or from any turn, download its first ten
-minutes as a WAV file, or copy a link that plays it. Your songs, scores and records stay in the browser.
-One free song is kept, so a new song asks before it replaces one, even one that has ended.
+minutes as a WAV file, or copy a link that plays it. Your songs, scores and records stay in the
+browser. One free song is kept, so a new song asks before it replaces one, even one that has ended.
 
-Letters run on from the Bass, or from a singer that you pick, to the Soprano, even over a full draft.
-The letter after the Soprano's, or after a hint, starts a new word at the Bass.
+Letters run on from the Bass, or from a singer that you pick, to the Soprano, even over a full
+draft. The letter after the Soprano's, or after a hint, starts a new word at the Bass.
 
 If Tab has taken the focus to a button since you last typed a letter, Enter presses that button.
 Otherwise it sings the word that you've started, whichever button was last clicked. A click that
@@ -172,7 +172,8 @@ words. It's in site/src/rules/words.txt. A few tests count the words that fit, a
 numbers if it changes. A change can also spoil links and saved songs: those that have a word that
 was removed, or a held chord that an added word would have spared. The page then says so, and keeps
 the saved text in the browser under "dome.game.unread". A spoiled attempt at an anthem starts again,
-with no copy kept, and its record stays. A new word can also lower a par, which the tests will catch.
+with no copy kept, and its record stays. A new word can also lower a par, which the tests will
+catch.
 
 ## The code
 
