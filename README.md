@@ -14,10 +14,11 @@ It's written in Stet, whose pages are experimental. It has only been tried in Ch
 
 ## Questions for the owner
 
-- **Should a hint after the finish add "With hints."?** It does, since any hint marks the attempt.
-  The record that the finish had already set stays.
-- **Should a letter after the Soprano's start again even if the draft isn't full?** It does, so
-  picking the Alto and typing LK and then SONG gives SONG. It used to replace the Soprano's letter.
+- **Should an anthem that was begun in a link be able to set a record?** It can't while any of the
+  link's turns are in it, since a record is a finish that you sang, and a link doesn't say who sang
+  it. That also goes for your own attempt, carried from another device.
+- **Should a link's words count as Found?** They don't, since a link doesn't say who found them or
+  which were hints. So Found starts again from 0, even in your own song, and Best stays.
 
 ## Playing
 
@@ -58,7 +59,7 @@ The brief left these open, and the owner has accepted them:
 - **A song lasts through a night.** Echoes last 3 turns at Vespers. Every 8 new words bring the next
   hour, with another musical mode and echoes that last a turn longer, up to 8 turns at Dawn.
 - **A word may be sung again,** since refusing it could end a game that a listed word would save. It
-  doesn't move the night on. The score counts the different words that were found without a hint.
+  doesn't move the night on. The score counts the different words that you found without a hint.
 
 ## Anthems
 
@@ -70,14 +71,15 @@ the goals, Turns and Par take the place of Found and Best.
   returns to the song that the tab was in, and a new tab opens the one that was last opened.
 - **A goal counts only when it's next.** The third finishes the anthem, even if it ends the song,
   and you may sing on. A held chord is a turn.
-- **The record** is the fewest turns of any finish without hints, and never gets worse.
+- **The record** is the fewest turns of any finish that you sang without hints, and never gets worse.
 - **Take back** clears the draft and undoes the latest turn, as far as the opening, even after a
   finish or an ending. Start again returns to the opening, and asks first as New song does.
 - **A hint** comes within a second. Until the finish, it keeps par possible if it still is. Failing
   that, it begins a shortest way to the next goal, if there's one of up to four turns that doesn't
   end the song unfinished. Any other hint is the free song's, and there's none when the choir has to
   hold its chord. A hint marks the attempt until Start again, whatever is taken back, and a marked
-  attempt's result adds "With hints." and sets no record.
+  attempt's result adds "With hints." and sets no record. A hint after the finish marks it too, and
+  the record that was already set stays.
 - **A link** shows the anthem and any result, and offers the visitor their own attempt at it.
   Listening changes no attempt or record, and Start again isn't offered over a link.
 
@@ -85,6 +87,21 @@ The written song stars the goals, and they and Turns follow a replay. A click on
 focus where it was, so that an Enter too many can't undo a word. On a small phone, a notice or a
 toast hides the night's progress and shrinks the singers, so that the goals stay in view. In a short
 window, the result takes the place of the hour's banner.
+
+## Singing on from a link
+
+A link whose song hasn't ended offers "Sing on from here". A free song's link becomes your free song,
+and an anthem's becomes your attempt at that anthem. It's then saved as your songs are, whole from
+its opening word, and a reload returns to it.
+
+- **It goes on from exactly the word, breaths, echoes and hour at which the link stops,** however
+  much of it you've listened to.
+- **A song of yours that has a turn in it is replaced only after you've said yes,** to a question
+  that names it, and no other song is touched. Declining changes nothing.
+- **The link's words don't count as found,** so they never raise Best. New words that you add do.
+- **The link's turns set no record.** The attempt shows its result as usual, but can set a record
+  only once Take back or Start again has returned it to the opening.
+- **The attempt has the link's mark of hints,** in place of any that yours had.
 
 ## What's proved
 
