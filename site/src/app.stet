@@ -32,7 +32,7 @@ claim never uses Storage.set except [
   place.remember,
 ]
 
-// The anthems are saved together, so a save from an old copy would undo what another tab had done.
+// A save from an old copy would undo what another tab had done.
 claim before game.save(_, _) { game.catch_up returned _ }
 
 // A song that has even one turn is thrown away only when the player has said that it may be.

@@ -104,11 +104,11 @@ fn follow_book() {
   @known_book = @book
 }
 
-// A tab that has been frozen hasn't heard of another's turns, hints or records in the anthems. This
-// takes them in, and returns false if the song isn't the one that the player was looking at.
+// A tab that has been frozen hasn't heard of another's turns, hints or records. This takes them in,
+// and returns false if the song isn't the one that the player was looking at.
 pub fn catch_up() -> Bool {
-  if place.anthem is none { return true }
   shown = copy @song
+  @saved.read_again()
   @book_saved.read_again()
   @song == shown
 }

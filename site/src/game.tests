@@ -380,6 +380,17 @@ test "a tab that slept through some turns shows them, and doesn't overwrite them
   expect shown_word(tab) == "SAFE" and shown_records(tab) == "1:5"
 }
 
+test "nor does a tab that slept through the free song's turns" {
+  tab = open_game()
+  tab.store(:local, "dome.game", `{"words":"SING-SONG-LONE"}`, is_heard: false)
+  type_letters(tab, "RING")
+  button = each("Sing", "Hint", "New song")
+  tab.click(button)
+  if button == "New song" { tab.click("Keep singing") }
+  expect shown_word(tab) == "LONE"
+  expect tab.stored(:local, "dome.game") == `{"words":"SING-SONG-LONE"}`
+}
+
 test "a tab that slept through another anthem leaves that one as it is" {
   tab = open_anthem(2)
   enter_words(tab, "SONG")
