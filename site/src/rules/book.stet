@@ -3,7 +3,7 @@ import json { Json }
 import ./anthem { Anthem, Attempt }
 import ./song { Song, reads_back }
 
-data Page { words: Text, hinted: List<Text> = [], record: Int? = none }
+data Page { words: Text, hinted: List<Text> = [], record: Int? = none, is_borrowed: Bool = false }
 Page is Json
 
 // An anthem that has been sung has a page, under its name.
@@ -27,29 +27,45 @@ pub fn Book.hinted(self, anthem: Anthem) -> List<Text> { @page(anthem).hinted }
 
 pub fn Book.record(self, anthem: Anthem) -> Int? { @page(anthem).record }
 
+// Whether the attempt still has a turn that came in a link. A spoiled one has no turns at all.
+pub fn Book.is_borrowed(self, anthem: Anthem) -> Bool {
+  @page(anthem).is_borrowed and @attempt(anthem) is not none
+}
+
 // Makes this song the anthem's attempt, and its finish the record if it has earned that.
-pub fn Book.keep(edit self, anthem: Anthem, song: Song, hinted: [Text]) {
+pub fn Book.keep(
+  edit self,
+  anthem: Anthem,
+  song: Song,
+  hinted: [Text],
+  is_from_link: Bool = false,
+) {
   require song.turns[0].choir.word == anthem.opening()
   spec was = (old self).record(anthem)
   spec finish = anthem.reached(song.turns).get(2)
+  spec is_own = not is_from_link and not (old self).is_borrowed(anthem)
 
   claim @attempt(anthem) is some(kept) and kept.song == song and kept.is_hinted == (hinted.size > 0)
   claim every other: Anthem { other == anthem or @page(other) == (old self).page(other) }
 
-  // A record never gets worse, and only a finish without hints changes it.
+  // A link's first turn is the last to be taken back, so only the opening is free of them all.
+  claim @is_borrowed(anthem) == (not is_own and song.turns.size > 1)
+
+  // A record never gets worse, and only the player's own finish without hints changes it.
   claim if was is some(record) { @record(anthem) is some(now) and now <= record }
-  claim @record(anthem) == was or (hinted.size == 0 and @record(anthem) == finish)
+  claim @record(anthem) == was or (is_own and hinted.size == 0 and @record(anthem) == finish)
 
   // No such finish goes unrecorded.
-  claim if hinted.size == 0 and finish is some(turns) {
+  claim if is_own and hinted.size == 0 and finish is some(turns) {
     @record(anthem) is some(now) and now <= turns
   }
 
   proof reads_back(song)
+  is_borrowed = song.turns.size > 1 and (is_from_link or @is_borrowed(anthem))
   var record = @record(anthem)
-  if hinted.is_empty() and anthem.reached(song.turns).get(2) is some(turns) {
+  if not is_borrowed and hinted.is_empty() and anthem.reached(song.turns).get(2) is some(turns) {
     record = min(turns, record else turns)
   }
 
-  @pages[anthem.name] = Page { words: song.text(), hinted, record }
+  @pages[anthem.name] = Page { words: song.text(), hinted, record, is_borrowed }
 }

@@ -30,3 +30,23 @@ test "an attempt that can't be read keeps its record, and spoils no other" {
   book.keep(:ship, song_of("SHIP-SAIL"), [])
   expect book.record(:ship) == 7
 }
+
+test "an attempt from a link sets no record until it has been back to the opening" {
+  var book = Book()
+  book.keep(:sing, song_of(second_in_nine), [])
+  book.keep(:sing, song_of(each(second_in_six, "SING-WING")), [], is_from_link: true)
+  for sung in [second_in_six + "-SLUM", "SING-WING", second_in_six, "SING"] {
+    book.keep(:sing, song_of(sung), [])
+    expect book.record(:sing) == 9
+  }
+
+  book.keep(:sing, song_of(second_in_six), [])
+  expect book.record(:sing) == 6
+}
+
+test "a link that has no turns, or one whose attempt was spoiled, costs no record" {
+  var book = json.decode<Book>(`{"pages":{"sing":{"words":"SING-SINX","is_borrowed":true}}}`)
+  if each(true, false) { book.keep(:sing, song_of("SING"), [], is_from_link: true) }
+  for sung in ["SING-WING", second_in_six] { book.keep(:sing, song_of(sung), []) }
+  expect book.record(:sing) == 6
+}
