@@ -205,12 +205,39 @@ pub fn start_over() {
   save(Song(others[Random.below(others.size)]), [])
 }
 
-fn save(song: Song, hinted: [Text]) {
+// The player's attempt at an anthem, or else their free song, wherever they are now.
+pub fn own_song(anthem: Anthem?) -> Song {
+  chosen = anthem else return @free_song
+  (@book.attempt(chosen) else Attempt(chosen)).song
+}
+
+// Puts a link's song in the place of the player's own, and goes there.
+pub fn take_up(anthem: Anthem?, linked: Song, is_hinted: Bool) {
+  claim save.calls.size == 1
+  claim before save(kept, _, is_from_link) {
+    kept == linked and place.anthem == anthem and is_from_link
+  }
+
+  // A link earns no points, and an anthem's neither loses its mark of hints nor gains one.
+  claim before save(kept, hinted) {
+    if anthem is none { kept.found(hinted) == 0 } else { (hinted.size > 0) == is_hinted }
+  }
+
+  _ = catch_up()
+  open(anthem)
+  keep_best()
+
+  // Like a hint, a link gives the player words that they didn't find.
+  given = if anthem is none or is_hinted { linked.words() } else { [] }
+  save(linked, given, is_from_link: true)
+}
+
+fn save(song: Song, hinted: [Text], is_from_link: Bool = false) {
   match place.anthem {
     none => @saved.set(SavedGame { words: song.text(), hinted })
     some(anthem) => {
       var changed = copy @book
-      changed.keep(anthem, song, hinted)
+      changed.keep(anthem, song, hinted, is_from_link)
       @book_saved.set(changed)
       @known_book = changed
     }

@@ -103,3 +103,9 @@ pub fn start_again(tab: BrowserTab) {
   tab.click(css(`[aria-label="Start again"]`))
   tab.click("Start anew")
 }
+
+pub fn copied_query(tab: BrowserTab) -> Text {
+  tab.click("Copy a link to the song")
+  (_, query) = (tab.copied() else "").cut('?')
+  query else ""
+}

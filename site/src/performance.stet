@@ -17,7 +17,7 @@ var playhead: Int? = none
 live muted = storage.slot("dome.muted", false)
 pub live is_muted = @muted.value
 
-// A song that came in a link can only be listened to, and leaves the player's own game as it was.
+// A song that came in a link leaves the player's own game as it was, unless they sing on from it.
 live link = router.query("song")
 live linked_number = router.query("anthem")
 
@@ -109,6 +109,30 @@ pub action start_new_song() {
   }
 
   game.start_over()
+  return_to_game()
+}
+
+pub action sing_on() {
+  skip if running
+
+  linked = copy @linked_song else return
+  anthem = @linked_attempt?.anthem
+  is_hinted = @linked_attempt?.is_hinted else false
+  _ = game.catch_up()
+  own = game.own_song(anthem)
+  if own.turns.size > 1 {
+    name = if anthem is some(it) { "attempt at anthem {it.number()}" } else { "free song" }
+    turns = (own.turns.size - 1).with_noun("turn", "turns")
+    is_sure = await dialog.confirm(
+      "Replace your {name}?",
+      detail: "Yours is at {own.latest().choir.word.text()} after {turns}, and it won't be kept.",
+      accept: "Replace it",
+      decline: "Keep it",
+    )
+    if not is_sure { return }
+  }
+
+  game.take_up(anthem, linked, is_hinted)
   return_to_game()
 }
 

@@ -1,7 +1,7 @@
-import test_tabs { BrowserTab, css, open_tab, wait }
+import test_tabs { css, open_tab, wait }
 import ./helpers {
-  FakeSpeaker, enter_words, heard_words, open_anthem, open_game, pick_free_song, shown_goals,
-  shown_records, shown_result, shown_word, type_letters,
+  FakeSpeaker, copied_query, enter_words, heard_words, open_anthem, open_game, pick_free_song,
+  shown_goals, shown_records, shown_result, shown_word, type_letters,
 }
 import ./music/speaker { Speaker }
 import ./rules/anthem { second_in_nine }
@@ -40,12 +40,6 @@ test "a link that's cut short, or that breaks the rules, says so and opens the g
   expect tab.is_visible("That link's song is damaged, so here is your own.")
   enter_words(tab, "RING")
   expect shown_word(tab) == "RING"
-}
-
-fn copied_query(tab: BrowserTab) -> Text {
-  tab.click("Copy a link to the song")
-  (_, query) = (tab.copied() else "").cut('?')
-  query else ""
 }
 
 test "an anthem's link shows its words and its result, plays, and offers the anthem" {

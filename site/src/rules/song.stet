@@ -92,8 +92,10 @@ pub fn Song.found(self, hinted: [Text]) -> Size {
   found
 }
 
+pub fn Song.words(self) -> List<Text> { @turns.map(turn => turn.choir.word.text()) }
+
 // The words, as in "SING-SONG-LONG".
-pub fn Song.text(self) -> Text { @turns.map(turn => turn.choir.word.text()).join("-") }
+pub fn Song.text(self) -> Text { @words().join("-") }
 
 pub spec fn spells(parts: [[u8]], song: Song) -> Bool {
   parts.size == song.turns.size

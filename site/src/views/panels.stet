@@ -64,6 +64,9 @@ view Invitation() {
   </p>
   <div class="row">
     <button class="primary" autofocus on.click={performance.replay_from(0)}>"Listen"</button>
+    if not performance.song.latest().choir.is_over() {
+      <button on.click={performance.sing_on()}>"Sing on from here"</button>
+    }
     if performance.attempt is some(attempt) {
       <button on.click={performance.open(attempt.anthem)}>"Try this anthem"</button>
     } else {
