@@ -76,9 +76,9 @@ class Tab:
     def run_before_each_page(self, script):
         self.call("Page.addScriptToEvaluateOnNewDocument", source=script)
 
-    def visit(self):
+    def visit(self, query=""):
         self.run("window.isLastPage = true")
-        self.call("Page.navigate", url=f"{self.origin}{FOLDER}/")
+        self.call("Page.navigate", url=f"{self.origin}{FOLDER}/{query}")
         self.wait_until("!window.isLastPage && document.querySelector('.singers')")
 
     def resize(self, width, height, pixel_ratio=1):

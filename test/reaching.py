@@ -17,6 +17,9 @@ SCENES = [
     (DEAD_END[:-5], "iffy", True), (FINISHED_NIGHT[:-5], FINISHED_NIGHT[-4:].lower(), True),
 ]
 
+# These give a full dome, the longest banner under an anthem's goals, and the longest result.
+LINKS = [f"?song={NIGHT}", f"?anthem=2&song={NIGHT[:44]}", f"?anthem=2&hints=1&song={FINISHED_NIGHT}"]
+
 # Time stands still for whatever would go away by itself, and nothing can be saved.
 STANDSTILL = """{
   const later = setTimeout
@@ -34,7 +37,7 @@ FAULTS = """() => {
   const notices = all("[role=alert], #notices p, .toast, .herald, .result").filter(it => it.checkVisibility())
 
   scrollTo(0, 0)
-  for (const part of [...all(".echo text, .singer, .advice, .key, .tools button, .goal, section dd, .take-back"), ...notices]) {
+  for (const part of [...all(".echo text, .singer, .advice, .panel button, .tools button, .goal, section dd, .take-back"), ...notices]) {
     const { left, top, right, bottom, width, height } = box(part)
     if (!width || left < 0 || top < 0 || right > innerWidth || bottom > innerHeight) faults.push(`${name(part)} is out of view`)
     for (const notice of notices) {
@@ -123,3 +126,11 @@ with blank_tab() as tab:
         tab.click("Back to the choir")
         tab.wait_until("!document.querySelector('dialog')")
         check(tab, f"after {word} and a dialog")
+
+    for link in LINKS:
+        tab.visit(link)
+        tab.wait_for_text("Sing on from here")
+        check(tab, f"at {link}")
+        for count in [1, 2]:
+            add_toast(tab)
+            check(tab, f"with {count} toasts at {link}")

@@ -15,6 +15,14 @@ p { margin: 0.4rem 0.5rem 0.8rem; font: 1.04rem/1.35 var(--font-heading); text-w
 b { display: block; color: var(--gold); font-size: 0.95em; font-weight: 400; }
 button { min-height: 2.6rem; padding-inline: 1.1rem; }
 
+/* A phone has no room for a second row, so a link's three buttons wrap their words instead. */
+.row:has(> :nth-child(3)) {
+  flex-wrap: nowrap;
+  gap: 0.4rem;
+
+  button { flex: 0 1 auto; padding: 0 clamp(0.6rem, 3vw, 1.1rem); line-height: 1.15; white-space: normal; }
+}
+
 .advice {
   display: grid;
   place-items: center;

@@ -198,3 +198,16 @@ test "with storage full, a song that's taken up lasts as long as the page does" 
   expect "{link}-{next}".ends_with("song={written_song(tab)}")
   expect tab.is_visible("Your changes couldn't be saved on this device.")
 }
+
+test "a phone shows all three of a link's buttons" {
+  set_time_limit(120s)
+  (width, height) = each((320, 568), (390, 760), (844, 390))
+  tab = open_tab(each(lone_link, loss_link))
+  tab.resize(width, height)
+  boxes = tab.bounding_boxes(css(".panel button"))
+  expect boxes.size == 3
+  for box in boxes {
+    expect box.x >= 0.0 and box.width > 0.0 and box.x + box.width <= F64(width)
+    expect box.y >= 0.0 and box.y + box.height <= F64(height)
+  }
+}
