@@ -410,8 +410,16 @@ const scripts: List<Text> = [
   "SING-WING-WITH-BOTH-BOAR-YOUR-SOUL",
 ]
 
-type Move = open(u8) | sing_one | sing_all | hint | take_back | start_again | reload
-data Progress { turns: Int = 0, is_hinted: Bool = false, has_record: Bool = false }
+data Link { place: u8, turns: u8, is_hinted: Bool }
+type Move = open(u8) | sing_one | sing_all | hint | take_back | start_again | reload | take_up(Link)
+
+// `linked_turns` counts the turns that came in a link, and haven't been taken back.
+data Progress {
+  turns: Int = 0,
+  linked_turns: Int = 0,
+  is_hinted: Bool = false,
+  has_record: Bool = false,
+}
 
 test "whatever two tabs do, each song changes only by what's done in it" (
   moves: [(Bool, Move); 8],
@@ -422,6 +430,7 @@ test "whatever two tabs do, each song changes only by what's done in it" (
   var places = [1, 1], songs = List.filled(3, Progress {})
   for (is_second, move) in moves {
     who = if is_second { 1 } else { 0 }
+    if move is :take_up(link) { places[who] = link.place % 3 }
     (tab, at) = (tabs[who], places[who])
     script = scripts[at].split('-').list()
     edit progress = songs[at]
@@ -433,7 +442,9 @@ test "whatever two tabs do, each song changes only by what's done in it" (
       :sing_one | :sing_all => while progress.turns < script.size - 1 {
         progress.turns += 1
         enter_words(tab, script[progress.turns])
-        if progress.turns == script.size - 1 and not progress.is_hinted {
+        if progress.turns == script.size - 1
+            and not progress.is_hinted
+            and progress.linked_turns == 0 {
           progress.has_record = true
         }
 
@@ -447,6 +458,7 @@ test "whatever two tabs do, each song changes only by what's done in it" (
       :take_back => if at > 0 {
         tab.click("Take back")
         progress.turns = max(progress.turns - 1, 0)
+        progress.linked_turns = min(progress.linked_turns, progress.turns)
       }
       :start_again => if at > 0 {
         tab.click("Start again")
@@ -454,6 +466,15 @@ test "whatever two tabs do, each song changes only by what's done in it" (
         progress = Progress { has_record: progress.has_record }
       }
       :reload => tab.reload()
+      :take_up(link) => {
+        turns = link.turns % script.size
+        mark = if link.is_hinted { "hints=1&" } else { "" }
+        anthem = if at == 0 { "" } else { "anthem={at}&{mark}" }
+        tab.visit("/?{anthem}song={script[..=turns].join("-")}")
+        tab.click("Sing on from here")
+        if progress.turns > 0 { tab.click("Replace it") }
+        progress = Progress { ..progress, turns, linked_turns: turns, is_hinted: link.is_hinted }
+      }
     }
 
     for watcher, place in places {
