@@ -85,6 +85,10 @@ view Rules(on.close) {
         "Each has three goals to sing in order, and a par to match. You can take turns back, but an "
         "attempt that has had a hint sets no record."
       </dd>
+      <dt>"Sing on from a link"</dt>
+      <dd>
+        "The link's words don't count as found, and an attempt that has its turns sets no record."
+      </dd>
     </dl>
     <button class="primary" on.click={on.close()}>"Back to the choir"</button>
   </dialog.Dialog>
