@@ -16,3 +16,6 @@ FINISHED_NIGHT = (
     "GOTH-GOUT-YOUR-SOUL-MAUL-FALL-WELL-WEEP-DEED-TEEN-TOON-ROOM-ZOOS-SOBS-SAYS-SAIL-SACK-DECK-"
     "DUNK-PUNT-TUFT-TOOT-BOOM-BOOR"
 )
+
+# This comes back to SING every six turns, and has 1,500 in all.
+ROUND = "SING" + "-BANG-BACK-DECK-DEFT-SIFT-SING" * 250
