@@ -23,7 +23,13 @@ const config = site.Config { base: "./" }
 with Speaker = WebSpeaker {}
 
 // Nothing else on the page may change the saved game, so every turn goes through `game.offer`.
-claim never uses game.save except [game.offer, game.give_hint, game.undo_turn, game.start_over, game.take_up]
+claim never uses game.save except [
+  game.offer,
+  game.give_hint,
+  game.undo_turn,
+  game.start_over,
+  game.take_up,
+]
 
 claim never uses Storage.set except [
   game.save,
@@ -37,6 +43,7 @@ claim before game.save(_, _) { game.catch_up returned _ }
 
 // A song that has even one turn is thrown away only when the player has said that it may be.
 claim before game.start_over() { dialog.confirm returned true or game.song.turns.size == 1 }
+
 claim before game.take_up(anthem, _, _) {
   dialog.confirm returned true or game.own_song(anthem).turns.size == 1
 }

@@ -213,22 +213,22 @@ pub fn own_song(anthem: Anthem?) -> Song {
 
 // Puts a link's song in the place of the player's own, and goes there.
 pub fn take_up(anthem: Anthem?, linked: Song, is_hinted: Bool) {
+  open(anthem)
+  keep_best()
+  save_linked(linked, is_hinted)
+}
+
+fn save_linked(linked: Song, is_hinted: Bool) {
   claim save.calls.size == 1
-  claim before save(kept, _, is_from_link) {
-    kept == linked and place.anthem == anthem and is_from_link
-  }
+  claim before save(kept, _, is_from_link) { kept == linked and is_from_link }
 
   // A link earns no points, and an anthem's neither loses its mark of hints nor gains one.
   claim before save(kept, hinted) {
-    if anthem is none { kept.found(hinted) == 0 } else { (hinted.size > 0) == is_hinted }
+    if place.anthem is none { kept.found(hinted) == 0 } else { (hinted.size > 0) == is_hinted }
   }
 
-  _ = catch_up()
-  open(anthem)
-  keep_best()
-
   // Like a hint, a link gives the player words that they didn't find.
-  given = if anthem is none or is_hinted { linked.words() } else { [] }
+  given = if place.anthem is none or is_hinted { linked.words() } else { [] }
   save(linked, given, is_from_link: true)
 }
 

@@ -130,6 +130,9 @@ pub action sing_on() {
       decline: "Keep it",
     )
     if not is_sure { return }
+
+    // The tab may have been frozen while the question waited.
+    _ = game.catch_up()
   }
 
   game.take_up(anthem, linked, is_hinted)

@@ -19,6 +19,9 @@ fn Book.page(self, anthem: Anthem) -> Page {
 // Gives none if a change to the word list has spoiled it, which leaves its record and the other
 // anthems as they were.
 pub fn Book.attempt(self, anthem: Anthem) -> Attempt? {
+  claim never panics
+  claim terminates
+
   page = @page(anthem)
   Attempt.read(anthem, page.words, not page.hinted.is_empty())
 }
@@ -45,7 +48,10 @@ pub fn Book.keep(
   spec finish = anthem.reached(song.turns).get(2)
   spec is_own = not is_from_link and not (old self).is_borrowed(anthem)
 
-  claim @attempt(anthem) is some(kept) and kept.song == song and kept.is_hinted == (hinted.size > 0)
+  claim if @attempt(anthem) returns found {
+    found is some(kept) and kept.song == song and kept.is_hinted == (hinted.size > 0)
+  }
+
   claim every other: Anthem { other == anthem or @page(other) == (old self).page(other) }
 
   // A link's first turn is the last to be taken back, so only the opening is free of them all.
@@ -61,11 +67,12 @@ pub fn Book.keep(
   }
 
   proof reads_back(song)
-  is_borrowed = song.turns.size > 1 and (is_from_link or @is_borrowed(anthem))
+  is_linked = @is_borrowed(anthem) or is_from_link
   var record = @record(anthem)
-  if not is_borrowed and hinted.is_empty() and anthem.reached(song.turns).get(2) is some(turns) {
+  if not is_linked and hinted.is_empty() and anthem.reached(song.turns).get(2) is some(turns) {
     record = min(turns, record else turns)
   }
 
+  is_borrowed = is_linked and song.turns.size > 1
   @pages[anthem.name] = Page { words: song.text(), hinted, record, is_borrowed }
 }
