@@ -71,7 +71,8 @@ the goals, Turns and Par take the place of Found and Best.
   returns to the song that the tab was in, and a new tab opens the one that was last opened.
 - **A goal counts only when it's next.** The third finishes the anthem, even if it ends the song,
   and you may sing on. A held chord is a turn.
-- **The record** is the fewest turns of any finish that you sang without hints, and never gets worse.
+- **The record** is the fewest turns of any finish that you sang without hints, and never gets
+  worse.
 - **Take back** clears the draft and undoes the latest turn, as far as the opening, even after a
   finish or an ending. Start again returns to the opening, and asks first as New song does.
 - **A hint** comes within a second. Until the finish, it keeps par possible if it still is. Failing
@@ -90,9 +91,9 @@ window, the result takes the place of the hour's banner.
 
 ## Singing on from a link
 
-A link whose song hasn't ended offers "Sing on from here". A free song's link becomes your free song,
-and an anthem's becomes your attempt at that anthem. It's then saved as your songs are, whole from
-its opening word, and a reload returns to it.
+A link whose song hasn't ended offers "Sing on from here". A free song's link becomes your free
+song, and an anthem's becomes your attempt at that anthem. It's then saved as your songs are, whole
+from its opening word, and a reload returns to it.
 
 - **It goes on from exactly the word, breaths, echoes and hour at which the link stops,** however
   much of it you've listened to.
@@ -102,6 +103,9 @@ its opening word, and a reload returns to it.
 - **The link's turns set no record.** The attempt shows its result as usual, but can set a record
   only once Take back or Start again has returned it to the opening.
 - **The attempt has the link's mark of hints,** in place of any that yours had.
+
+A tab that has been frozen reads your songs afresh before it changes one. If the one that it's in
+has moved on, it shows that, and doesn't sing the word that you had typed.
 
 ## What's proved
 
@@ -114,9 +118,11 @@ These hold for every game, including one that's read from storage or from a link
   on from a picked singer to the Soprano over any draft, and change nobody else's.
 - When the page offers a word, it saves one more turn with just that word if it's accepted, and
   nothing if it's refused. Nothing else is ever saved, except the best score, which song is open,
-  and by a hint, Take back, a new song, Start again or Mute.
-- New song and Start again replace a song that has a turn in it only after the player has said yes
-  to a question.
+  and by a hint, Take back, a new song, Start again, Sing on from here or Mute.
+- New song, Start again and Sing on from here replace a song that has a turn in it only after the
+  player has said yes to a question.
+- Taking up a song saves just that song, whole, as one that came in a link. A free song then has
+  Found 0, and an anthem has the mark of hints that it was given.
 - The advice never objects to a word that would be accepted, or approves of one that wouldn't, and
   it marks as urgent any change that would end the song. The reason picked for a refusal is true.
 - A song opens with full breath and no echoes. On each turn, a held letter costs exactly one unit and
@@ -139,7 +145,8 @@ These hold for every game, including one that's read from storage or from a link
   echoes, hour and goals. Take back saves only in an anthem, and then just that song and its hints.
 - An attempt that's put in the book comes back as the same song with the same mark, and changes no
   other anthem's attempt or record. Its own record never gets worse, changes only to a finish
-  without hints, and is then no worse than any such finish.
+  with no hints and none of a link's turns, and is then no worse than any such finish. An attempt
+  from a link counts as one until it's back at the opening.
 - The music has a bar for each turn, with that turn's letters, breaths, hour and echoes. A singer's
   pitch changes exactly when their letter does.
 - Going from one bar to the next, the synthesizer starts a breath and a new voice for each singer
@@ -151,7 +158,8 @@ The proofs stop at these places, and what's beyond each is only tested:
 - **The page's state.** That each key reaches the draft, when Enter sings, that `game.sing` offers
   that draft on the current song, and that `game.save` writes what it's given. The same goes for
   when a hint is saved, what a new song saves, and the best score, and for which song a save goes
-  to and how the book is stored.
+  to and how the book is stored. So it does for reading a link's song, anthem and mark from the
+  address, and for finding the song of yours that it would replace.
 - **The search.** That the pars are right, and that an anthem's hint leads where it should.
 - **The sound.** Which bar is played and when, its timing and levels, and all that Web Audio does.
 - **The word list.** "Listed" means whatever is read from words.txt.
@@ -168,12 +176,14 @@ The proofs stop at these places, and what's beyond each is only tested:
   took under a fifth of a second on a desktop processor (test/hinting.py).
 - That any hint marks an attempt, that Take back restores the chord, and that nothing done in one
   song changes another, through reloads, links, two tabs at once and a tab that has been frozen.
+- Which links offer Sing on from here, what its question says, and that it goes on from the link's
+  last turn and touches no other song, even with a link of 1,500 turns (test/continuing.py).
 - That the word, the breaths and up to sixteen echoes can really be seen, by their pixels, at Vespers
   and at Dawn in three sizes of window, and in high-contrast themes (test/seeing.py).
 - That in eight sizes of window from 320 by 568 up, with a failed save, toasts, the hour's banner
   and an anthem's result, all that's needed for play is in view and uncovered, no text is under 10
-  pixels or runs into other text, and no key is under 24 by 32. No real phone has been tried
-  (test/reaching.py).
+  pixels or runs into other text, and no key is under 24 by 32. The same goes for a link's three
+  buttons. No real phone has been tried (test/reaching.py).
 - What a player hears, measured on its way to the speakers: the chord and its changes, an echo, a
   replay, and that Mute silences everything within a quarter of a second (test/hearing.py).
 - That the downloaded sound has the score's notes at their times, a breath for just the singers who
