@@ -182,8 +182,8 @@ The proofs stop at these places, and what's beyond each is only tested:
   and at Dawn in three sizes of window, and in high-contrast themes (test/seeing.py).
 - That in eight sizes of window from 320 by 568 up, with a failed save, toasts, the hour's banner
   and an anthem's result, all that's needed for play is in view and uncovered, no text is under 10
-  pixels or runs into other text, and no key is under 24 by 32. The same goes for a link's three
-  buttons. No real phone has been tried (test/reaching.py).
+  pixels or runs into other text, and no key is under 24 by 32. A link's three buttons are in
+  view in those sizes too, with toasts. No real phone has been tried (test/reaching.py).
 - What a player hears, measured on its way to the speakers: the chord and its changes, an echo, a
   replay, and that Mute silences everything within a quarter of a second (test/hearing.py).
 - That the downloaded sound has the score's notes at their times, a breath for just the singers who
