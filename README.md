@@ -109,58 +109,77 @@ has moved on, it shows that, and doesn't sing the word that you had typed.
 
 ## What's proved
 
-These hold for every game, including one that's read from storage or from a link.
+These hold for every song, including one that's read from storage or from a link. The proofs stop
+short of the screen, the browser's storage and the speakers, as the last list here says.
+
+**Turns**
 
 - A word is accepted exactly when it's listed, changes one or two letters, has no echoing letter and
   relieves every exhausted singer. The one exception is the held chord, which is accepted exactly
   when no word is and everyone has breath.
-- Straight after the Soprano's letter or a hint, four more letters make just that word. Letters run
-  on from a picked singer to the Soprano over any draft, and change nobody else's.
-- When the page offers a word, it saves one more turn with just that word if it's accepted, and
-  nothing if it's refused. Nothing else is ever saved, except the best score, which song is open,
-  and by a hint, Take back, a new song, Start again, Sing on from here or Mute.
-- New song, Start again and Sing on from here replace a song that has a turn in it only after the
-  player has said yes to a question.
-- Taking up a song saves just that song, whole, as one that came in a link. A free song then has
-  Found 0, and an anthem has the mark of hints that it was given.
-- The advice never objects to a word that would be accepted, or approves of one that wouldn't, and
-  it marks as urgent any change that would end the song. The reason picked for a refusal is true.
 - A song opens with full breath and no echoes. On each turn, a held letter costs exactly one unit and
   a changed one fills the breath, so nobody holds a letter through more than three turns.
-- An abandoned letter echoes for that hour's length, and isn't sung again until then. Every other
-  echo shortens by one turn, and only a letter that was sung in the last eight turns can echo.
-- The list of echoes that the dome is given has just the forbidden letters, once each, with their
-  true counts. Nobody is ever singing one of them, and no more than two have the same count.
+- An abandoned letter echoes for as many turns as the hour gives, and can't be sung until it fades.
+  Every other echo shortens by one turn. Only a letter from the last eight turns can echo.
+- The list of echoes has just the forbidden letters, once each, with their true counts. Nobody is
+  ever singing one of them, and no more than two have the same count.
 - The hour moves on at every eighth different word after the opening, as far as Dawn, and the echoes
-  grow with it from 3 turns to 8. The score counts those words, less any on the list of hints.
+  grow with it from 3 turns to 8. Found counts those words, less any that are marked as hints.
 - The game is over exactly when a singer is exhausted and no word can be sung. Until then there's
   always a turn to take.
-- A hint is a legal word, and there is one whenever any word is legal. Taking it leaves the song's
-  turns as they were, and the list of hints that it saves has that word and all the earlier ones.
-- Every song reads back from its text as the same song, and any other text gives just the words that
-  it spells, or no song. Reading a song, choosing the free song's hint, advising on a draft and
-  composing the music never panic.
-- An anthem's goal is reached at the first turn that sings it after the one before, and at no other.
+
+**Typing, advice and hints**
+
+- Straight after the Soprano's letter or a hint, four more letters make just that word. After you
+  pick a singer, letters run on to the Soprano, and those before that singer stay as they were.
+- The advice never objects to a word that would be accepted, or approves of one that wouldn't. It
+  warns of any change that would end the song, and the reason that it picks for a refusal is true.
+- The word that's chosen as a hint can be sung, and the free song has a hint whenever any word can
+  be. Saving a hint changes no turn, and forgets no earlier hint.
+
+**Anthems**
+
+- A goal is reached the first time that it's sung after the goal before it, and at no other turn.
 - Taking back a turn gives exactly the song that there was before it, and so the same word, breaths,
-  echoes, hour and goals. Take back saves only in an anthem, and then just that song and its hints.
-- An attempt that's put in the book comes back as the same song with the same mark, and changes no
-  other anthem's attempt or record. Its own record never gets worse, changes only to a finish
-  with no hints and none of a link's turns, and is then no worse than any such finish. An attempt
-  from a link counts as one until it's back at the opening.
+  echoes, hour and goals. Take back works only in an anthem, and keeps the mark of hints.
+- The book gives an attempt back just as it was put in, with its mark of hints. Putting it in changes
+  no other anthem's attempt or record.
+- A record never gets worse. Every better finish sets it, unless the attempt is marked as having
+  hints or as coming from a link, and nothing else does. A link's mark stays until the attempt is
+  back at its opening.
+
+**Saving**
+
+- An accepted word saves the song with just that one turn more, and a refused word saves nothing.
+  A song is otherwise saved only by a hint, Take back, New song, Start again or Sing on from here.
+  The page's only other saves are of Best, Mute and which song is open.
+- New song, Start again and Sing on from here replace a song that has a turn in it only after you've
+  said yes. It isn't proved that the song is still the one that you were asked about: another tab
+  can change it while the question is open, and it's then replaced all the same (REVIEWS.md).
+- A song that you take up is saved whole, and marked as coming from a link. A free song then has
+  Found 0, and an anthem has the link's mark of hints.
+- A song that's written as text, for saving or for a link, reads back as the same song. Any other
+  text gives just the words that it spells, or no song.
+
+**Music and crashes**
+
 - The music has a bar for each turn, with that turn's letters, breaths, hour and echoes. A singer's
   pitch changes exactly when their letter does.
 - Going from one bar to the next, the synthesizer starts a breath and a new voice for each singer
   whose note is new, and doesn't start or stop anyone else's.
+- Reading a song, choosing the free song's hint, giving advice and composing the music never crash.
 
-The proofs stop at these places, and what's beyond each is only tested:
+**Where the proofs stop.** All of this is only tested:
 
-- **The screen.** No proof says what a view draws, or how a sentence is worded.
-- **The page's state.** That each key reaches the draft, when Enter sings, that `game.sing` offers
-  that draft on the current song, and that `game.save` writes what it's given. The same goes for
-  when a hint is saved, what a new song saves, and the best score, and for which song a save goes
-  to and how the book is stored. So it does for reading a link's song, anthem and mark from the
-  address, and for finding the song of yours that it would replace.
-- **The search.** That the pars are right, and that an anthem's hint leads where it should.
+- **The screen.** What's drawn, and how a sentence is worded.
+- **What each press does.** That keys reach the word that you're typing, that Enter offers that word
+  in the song that's open, and that Hint shows the word that was chosen and marks it as a hint.
+- **Storage.** That a save is really written, with its marks, to the right song, and is there after
+  a reload. Found and the records rely on those marks. Also Best, and what a new song begins with.
+- **Links.** That the song, anthem and mark of hints that are taken up are those in the address, and
+  that the song of yours which is checked for turns is the one that would go.
+- **The search.** That the pars are right, and that an anthem's hint comes, and leads where it
+  should.
 - **The sound.** Which bar is played and when, its timing and levels, and all that Web Audio does.
 - **The word list.** "Listed" means whatever is read from words.txt.
 
