@@ -53,3 +53,45 @@ didn't listen to the sound or try a real phone.
   bring a player here.
 - **The longest download took 77 seconds here,** for the first ten minutes of a 1,500-turn song,
   and nothing shows how far it has got. A song of two turns took about one second.
+
+## 2027-01-09, a second look, at daf017f
+
+The code is as it was above, so those bugs stand. I played the built site in Chromium where that
+review hadn't: storage that fills and then has room again, a 190-turn replay in real time, sound
+that's suspended for a minute, Mute across Back, playing during a download, touch, the focus around
+replays and dialogs, 37 more sizes of window, and larger type. I timed a hint after each of the 720
+first words of anthems 7 to 12, and the slowest took 0.1 s. A turn took 0.25 s in a song of 1,500.
+The sound kept time, and didn't clip where I measured it. I didn't listen to it or try a real phone.
+
+### Bug
+
+1. **After one failed save, a tab wipes the records and songs that another tab has saved since.**
+   - Input: in tab A, open anthem 2 and sing RING. Fill the site's storage (I used other keys, as
+     another page on the same host might), and sing RANG, which the page says it couldn't save. Free
+     the storage. In tab B, open anthem 1 and sing SAIL, SAFE, WAVE, CAME, HOME, which saves a
+     record of 5. Go back to tab A, and sing BANK.
+   - Right answer: anthem 1 keeps its attempt and its record, as it does if no save has failed.
+     README.md says that a record "never gets worse", and that "nothing done in one song changes
+     another". Tab A's notice was only about its own changes.
+   - What it did: anthem 1 went back to SHIP with no record, in tab B at once and after a reload,
+     with no message and no copy kept.
+   - The free song goes the same way. Sing LINE in tab A, and LONE while the storage is full. Free
+     it, and sing ten more turns in tab B. Tab A still shows LONE, and singing LORE there replaced
+     the 11-turn song with one of 3 turns, with no question.
+
+### For the owner to decide
+
+- **A word that's certain to end the song can be approved of.** After SING, SILO, KILO, OILY, IDLY,
+  type IFFY. The advice is "IFFY fits, and leaves 0 words to go on with", and not the warning that a
+  last word gets. The only turn after it is Hold, which ends the song, and the free song has no Take
+  back. EDDY, EDGY or IDEA would have gone on. README.md's "It warns of any change that would end
+  the song" looks just one turn ahead. It's rare: a model that sought out tight spots had such a
+  choice in 38 of about 74,000 positions, and its hint never picked the fatal word.
+- **The dome's echoes are tiny in a short window of middling width,** such as a small tablet held
+  sideways. In anthem 1 after SAIL, their counts are 7 pixels at 800x600 and 1024x600, and 5 at
+  960x545, where the tested sizes keep all text to 10 or more. The keys still show the counts.
+- **A few other untested sizes cut off a control.** At 640x384 and 640x400, New song runs 6 pixels
+  off the right edge, as in bug 2 above. At 1093x500, the bottom row of keys needs scrolling.
+- **Download does nothing while another song is being recorded.** I began a download of the free
+  song, opened anthem 1 and pressed Download. The button was marked busy and "Recording the song…"
+  was still showing, but only the free song's file came.
