@@ -16,6 +16,9 @@ pub fn enter_words(tab: BrowserTab, words: Str) {
 
 pub fn shown_word(tab: BrowserTab) -> Text { tab.texts(css(".singer .letter")).join("") }
 
+// As in "SING-SONG-LONE".
+pub fn written_song(tab: BrowserTab) -> Text { tab.texts(css(".bar .word")).join("-") }
+
 // How many units of each singer's meter are lit.
 pub fn shown_breaths(tab: BrowserTab) -> List<Int> {
   ["bass", "tenor", "alto", "soprano"].map(voice => tab.count(css(".singer.{voice} .full")))

@@ -2,7 +2,7 @@ import test_tabs { BrowserTab, becomes_true, css, open_tab, wait }
 import ../helpers {
   FakeSpeaker, copied_query, enter_words, found_and_best, heard_words, open_anthem, open_game,
   pick_anthem, pick_free_song, shown_advice, shown_breaths, shown_echoes, shown_goals, shown_hour,
-  shown_records, shown_result, shown_word, start_again,
+  shown_records, shown_result, shown_word, start_again, written_song,
 }
 import ../music/speaker { Speaker }
 import ../rules/anthem { fifth_in_ten }
@@ -19,8 +19,6 @@ fn take_up(link: Str) -> BrowserTab {
   tab.click(sing_on)
   tab
 }
-
-fn written_song(tab: BrowserTab) -> Text { tab.texts(css(".bar .word")).join("-") }
 
 test "a free song goes on from where its link stops, and is then the player's own" {
   tab = take_up(lone_link)
