@@ -77,3 +77,93 @@ test "a best score that couldn't be saved doesn't replace a better one" {
   enter_words(tab, "LONE")
   expect tab.stored(:local, "dome.best") == "9" and found_and_best(tab) == ["2", "9"]
 }
+
+// The free song and the first two anthems. Each anthem's last word finishes it.
+const scripts: List<Text> = [
+  "SING-LINE-LONE-LORE-LARK-DARK-DUSK-DUST-MOST",
+  "SHIP-SAIL-SAFE-WAVE-CAME-HOME",
+  "SING-WING-WITH-BOTH-BOAR-YOUR-SOUL",
+]
+
+fn script_words(place: Int) -> List<Text> { scripts[place].split('-').list().map(it => "{it}") }
+
+fn sung_so_far(place: Int, turns: Int) -> Text { script_words(place)[..=turns].join("-") }
+
+fn go_to(tab: BrowserTab, place: Int) {
+  if place == 0 { pick_free_song(tab) } else { pick_anthem(tab, place) }
+}
+
+type Deed = sing | sing_elsewhere(u8) | take_back | reload
+data Move { is_second: Bool, is_full: Bool, deed: Deed }
+
+// What the storage holds, or what a tab shows. Each anthem begins a word short of its finish.
+data Held { turns: [Int; 3] = [0, 4, 5], records: [Bool; 3] = [false; 3], best: Int = 0 }
+
+test "whichever saves fail, each song is as it was last saved, or has this tab's turns since" (
+  start: u8,
+  moves: [Move; 7],
+) {
+  set_time_limit(5m)
+  first = open_tab("/")
+  first.click("Mute")
+  var saved = Held {}, shown = [Held {}, Held {}], places = [Int(start % 3); 2]
+  (ship, sing) = (sung_so_far(1, saved.turns[1]), sung_so_far(2, saved.turns[2]))
+  book = `{"pages":{"ship":{"words":"` + ship + `"},"sing":{"words":"` + sing + `"}}}`
+  first.store(:local, "dome.anthems", book)
+  go_to(first, places[0])
+  tabs = [first, open_tab("/")]
+  for move in moves {
+    (who, other) = if move.is_second { (1, 0) } else { (0, 1) }
+    tab = tabs[who]
+    if move.deed is :sing_elsewhere(pick) {
+      places[who] = pick % 3
+      go_to(tab, places[who])
+    }
+
+    at = places[who]
+    script = script_words(at)
+    tab.set_storage_full(move.is_full)
+    var own = shown[who]
+    if move.deed is :reload {
+      tab.reload()
+      own = saved
+    } else if at > 0
+        and own.turns[at] > 0
+        and (move.deed is :take_back or own.turns[at] == script.size - 1) {
+      tab.click("Take back")
+      own.turns[at] -= 1
+    } else {
+      own.turns[at] += 1
+      enter_words(tab, script[own.turns[at]])
+      if at == 0 { own.best = max(own.best, own.turns[0]) }
+      if at > 0 and own.turns[at] == script.size - 1 { own.records[at] = true }
+    }
+
+    tab.set_storage_full(false)
+    shown[who] = own
+    if not move.is_full {
+      for place in 0..3 {
+        if own.turns[place] != saved.turns[place] { shown[other].turns[place] = own.turns[place] }
+        if own.records[place] { shown[other].records[place] = true }
+      }
+
+      shown[other].best = max(shown[other].best, own.best)
+      saved = own
+    }
+
+    for watcher, place in places {
+      expect written_song(tabs[watcher]) == sung_so_far(place, shown[watcher].turns[place])
+    }
+  }
+
+  for (tab, held) in [(tabs[0], shown[0]), (tabs[1], shown[1]), (open_tab("/"), saved)] {
+    records = [(1, "1:5"), (2, "2:6")].filter(((at, _)) => held.records[at]).map(it => it.1)
+    expect shown_records(tab) == records.join(" ")
+  }
+
+  expect (first.stored(:local, "dome.best") else "0") == "{saved.best}"
+  for place, key in ["dome.game", "dome.anthems", "dome.anthems"] {
+    text = first.stored(:local, key) else `"SING"`
+    expect text.contains("\"{sung_so_far(place, saved.turns[place])}\"")
+  }
+}
