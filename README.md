@@ -104,8 +104,16 @@ from its opening word, and a reload returns to it.
   only once Take back or Start again has returned it to the opening.
 - **The attempt has the link's mark of hints,** in place of any that yours had.
 
-A tab that has been frozen reads your songs afresh before it changes one. If the one that it's in
-has moved on, it shows that, and doesn't sing the word that you had typed.
+## Several tabs, and saves that fail
+
+- **Saving one song leaves every other song, every record and Best as any tab last saved them,**
+  apart from this tab's own unsaved changes.
+- **Turns that couldn't be saved stay in the tab,** and its next save that works includes them,
+  whichever song that's in.
+- **If another tab has saved that very song since, its version wins,** even if it only took a hint.
+  An unsaved record or Best still stays, unless the saved one is better.
+- **A tab that has been frozen reads your songs afresh before it changes one.** If the one that it's
+  in has moved on, it shows that, and doesn't sing the word that you had typed.
 
 ## What's proved
 
@@ -156,6 +164,8 @@ short of the screen, the browser's storage and the speakers, as the last list he
 - New song, Start again and Sing on from here replace a song that has a turn in it only after you've
   said yes. It isn't proved that the song is still the one that you were asked about: another tab
   can change it while the question is open, and it's then replaced all the same (REVIEWS.md).
+- When a tab takes in what's stored, a song that another tab has saved since is the one that it
+  gets. It keeps its unsaved turns in any other, and no saved or unsaved record or Best gets worse.
 - A song that you take up is saved whole, and marked as coming from a link. A free song then has
   Found 0, and an anthem has the link's mark of hints.
 - A song that's written as text, for saving or for a link, reads back as the same song. Any other
@@ -176,6 +186,7 @@ short of the screen, the browser's storage and the speakers, as the last list he
   in the song that's open, and that Hint shows the word that was chosen and marks it as a hint.
 - **Storage.** That a save is really written, with its marks, to the right song, and is there after
   a reload. Found and the records rely on those marks. Also Best, and what a new song begins with.
+  That a tab reads the storage truly, and just before it saves.
 - **Links.** That the song, anthem and mark of hints that are taken up are those in the address, and
   that the song of yours which is checked for turns is the one that would go.
 - **The search.** That the pars are right, and that an anthem's hint comes, and leads where it
@@ -195,6 +206,7 @@ short of the screen, the browser's storage and the speakers, as the last list he
   took under a fifth of a second on a desktop processor (test/hinting.py).
 - That any hint marks an attempt, that Take back restores the chord, and that nothing done in one
   song changes another, through reloads, links, two tabs at once and a tab that has been frozen.
+- That whichever saves fail, two tabs show and store what a plain model says.
 - Which links offer Sing on from here, what its question says, and that it goes on from the link's
   last turn and touches no other song, even with a link of 1,500 turns (test/continuing.py).
 - That the word, the breaths and up to sixteen echoes can really be seen, by their pixels, at Vespers
@@ -228,6 +240,7 @@ catch.
 | rules/ | Words, turns, hours, songs, the half-typed word, hints, and the anthems with their book and their search. None of it knows about the page. promises.stet has the proofs that span many turns |
 | music/ | Harmony and the score, which depend only on the words, and the synthesizer that sings them |
 | game.stet, advice.stet | The game in progress, and the sentence under the choir |
+| saves.stet | What's in storage, and what this tab couldn't save. rules/shelf.stet puts the two together |
 | place.stet | Which song this tab is in |
 | focus.stet | Whether Tab put the focus where it is, which Enter goes by |
 | performance.stet, sharing.stet | What's seen and heard now, replays, links and downloads |

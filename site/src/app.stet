@@ -10,6 +10,7 @@ import ./music/speaker { Speaker, WebSpeaker }
 import ./performance
 import ./place
 import ./rules/words
+import ./saves
 import ./views/dome { Dome }
 import ./views/finale { Finale }
 import ./views/hours { Hours }
@@ -39,7 +40,7 @@ claim never uses Storage.set except [
 ]
 
 // A save from an old copy would undo what another tab had done.
-claim before game.save(_, _) { game.catch_up returned _ }
+claim before saves.keep(_) { game.catch_up returned _ }
 
 // A song that has even one turn is thrown away only when the player has said that it may be.
 claim before game.start_over() { dialog.confirm returned true or game.song.turns.size == 1 }

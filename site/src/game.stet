@@ -1,40 +1,30 @@
 // The game in progress, and all that the player can do to it.
-import json { Json }
 import storage
 import ./advice { Advice }
 import ./place
 import ./rules/anthem { Anthem, Attempt }
-import ./rules/book { Book }
 import ./rules/choir { Singer }
 import ./rules/draft { Draft }
 import ./rules/hint
+import ./rules/shelf { SavedGame, Shelf }
 import ./rules/song { Song }
 import ./rules/words { Letter, Word }
+import ./saves
 
-data SavedGame { words: Text = "", hinted: List<Text> = [] }
-SavedGame is Json
+live other_tabs = storage.watch("dome.", on.outside_change: _ = catch_up())
 
-live saved = storage.slot(
-  "dome.game",
-  SavedGame { words: words.openings[0].text() },
-  from_text: read_saved,
-  on.outside_change: if place.anthem is none { clear_draft() },
-)
-
-live best_saved = storage.slot("dome.best", 0)
-
-live book_saved = storage.slot("dome.anthems", Book(), on.outside_change: follow_book())
-pub live book = @book_saved.value
+live saved = saves.own.free
+pub live book = saves.own.book
 
 pub var draft = Draft()
-
-// The book as this tab last saved it or heard of it.
-var known_book = @book
 
 // Why the word that was last offered was refused. It stays until the player types again.
 var complaint: Advice? = none
 
-live free_song = Song.read(@saved.value.words) else panic("the slot holds only a song that reads")
+// A change to the word list can make a saved song break the rules, and a new one takes its place.
+live kept_song = Song.read(@saved?.words else "")
+live free_song = @kept_song else Song(words.openings[0])
+live free_hints = if @saved is some(game) and @kept_song is not none { game.hinted } else { [] }
 live kept_attempt = if place.anthem is some(anthem) { @book.attempt(anthem) } else { none }
 
 pub live attempt = if place.anthem is some(anthem) {
@@ -44,15 +34,15 @@ pub live attempt = if place.anthem is some(anthem) {
 }
 
 pub live is_unreadable = if place.anthem is none {
-  @saved.is_unreadable
+  saves.is_free_song_unreadable
 } else {
-  @book_saved.is_unreadable or @kept_attempt is none
+  saves.is_book_unreadable or @kept_attempt is none
 }
 
 pub live song = @attempt?.song else @free_song
 
 live hints = match @attempt {
-  none => @saved.value.hinted
+  none => @free_hints
   some(attempt) => if attempt.is_hinted { @book.hinted(attempt.anthem) } else { [] }
 }
 
@@ -61,15 +51,8 @@ pub live is_over = @turn.choir.is_over()
 pub live must_hold = @turn.choir.must_hold()
 pub live would_hold = @must_hold and @draft.over(@turn.choir.word) == @turn.choir.word
 pub live guidance = @complaint else advice.for_draft(@turn, @draft)
-pub live score = @free_song.found(@saved.value.hinted)
-pub live best = max(@best_saved.value, @score)
-
-// A change to the word list can make a saved song break the rules. The slot then gives a new game,
-// and keeps a copy of the old text.
-fn read_saved(text: Str) -> SavedGame? {
-  stored = try json.try_decode<SavedGame>(text)
-  if Song.read(stored.words) is none { none } else { stored }
-}
+pub live score = @free_song.found(@free_hints)
+pub live best = max(saves.own.best, @score)
 
 pub fn write(letter: Letter) {
   @complaint = none
@@ -95,22 +78,14 @@ pub fn open(anthem: Anthem?) {
   clear_draft()
 }
 
-// Another tab's turn spoils the draft only if it's in this anthem.
-fn follow_book() {
-  if place.anthem is some(anthem) and @known_book.attempt(anthem)?.song != @kept_attempt?.song {
-    clear_draft()
-  }
-
-  @known_book = @book
-}
-
-// A tab that has been frozen hasn't heard of another's turns, hints or records. This takes them in,
-// and returns false if the song isn't the one that the player was looking at.
+// Takes in another tab's turns, hints and records, which a tab that has been frozen hasn't heard
+// of. It returns false if the song isn't the one that the player was looking at.
 pub fn catch_up() -> Bool {
-  shown = copy @song
-  @saved.read_again()
-  @book_saved.read_again()
-  @song == shown
+  (shown, free) = (copy @song, copy @saved)
+  saves.catch_up()
+  is_same = @song == shown
+  if not is_same or (place.anthem is none and @saved != free) { clear_draft() }
+  is_same
 }
 
 // Sings the draft. It's cleared even if it's refused, so that the next try can be typed at once.
@@ -233,21 +208,17 @@ fn save_linked(linked: Song, is_hinted: Bool) {
 }
 
 fn save(song: Song, hinted: [Text], is_from_link: Bool = false) {
+  var changed = copy saves.own
   match place.anthem {
-    none => @saved.set(SavedGame { words: song.text(), hinted })
-    some(anthem) => {
-      var changed = copy @book
-      changed.keep(anthem, song, hinted, is_from_link)
-      @book_saved.set(changed)
-      @known_book = changed
-    }
+    none => changed.free = SavedGame { words: song.text(), hinted }
+    some(anthem) => changed.book.keep(anthem, song, hinted, is_from_link)
   }
+
+  saves.keep(changed)
 }
 
 fn keep_best() {
-  if place.anthem is not none { return }
-
-  // A tab that has been frozen hasn't heard of a record that another one set.
-  @best_saved.read_again()
-  if @score > @best_saved.value { @best_saved.set(@score) }
+  if place.anthem is none and @score > saves.own.best {
+    saves.keep(Shelf { ..saves.own, best: @score })
+  }
 }

@@ -1,7 +1,7 @@
-import test_tabs { BrowserTab, css, open_tab }
+import test_tabs { BrowserTab, open_tab }
 import ./helpers {
   FakeSpeaker, enter_words, found_and_best, open_anthem, open_game, pick_anthem, pick_free_song,
-  shown_records, shown_result, shown_word, type_letters, written_song,
+  shown_records, shown_result, shown_word, written_song,
 }
 import ./music/speaker { Speaker }
 
@@ -78,6 +78,45 @@ test "a best score that couldn't be saved doesn't replace a better one" {
   expect tab.stored(:local, "dome.best") == "9" and found_and_best(tab) == ["2", "9"]
 }
 
+test "an unsaved record outlasts its attempt, unless another tab has saved a better one" {
+  tab = open_anthem(2)
+  sing_unsaved(tab, "SONG-SOUL-MAUL-MATH-WITH-WIRE-YORE-YOUR-SOUL")
+  (theirs, best) = each((12, "2:9"), (6, "2:6"))
+  page = `{"words":"SING-RING","record":` + "{theirs}}"
+  tab.store(:local, "dome.anthems", `{"pages":{"sing":` + page + "}}")
+  expect written_song(tab) == "SING-RING" and shown_records(tab) == best
+  enter_words(tab, "RANG")
+  expect shown_records(open_tab("/")) == best
+}
+
+test "the next save that works has every song's unsaved turns, even once the storage is emptied" {
+  tab = open_game()
+  for place in [0, 2] {
+    go_to(tab, place)
+    enter_words(tab, "LINE")
+  }
+
+  tab.set_storage_full(true)
+  for place in [0, 2] {
+    go_to(tab, place)
+    enter_words(tab, "LONE")
+  }
+
+  tab.set_storage_full(false)
+  if each(true, false) {
+    for key in ["dome.game", "dome.anthems"] { tab.store(:local, key, none) }
+  }
+
+  pick_anthem(tab, 1)
+  enter_words(tab, "SAIL")
+  expect not tab.is_visible(not_saved)
+  other = open_tab("/")
+  for place in [0, 2] {
+    go_to(other, place)
+    expect written_song(other) == "SING-LINE-LONE"
+  }
+}
+
 // The free song and the first two anthems. Each anthem's last word finishes it.
 const scripts: List<Text> = [
   "SING-LINE-LONE-LORE-LARK-DARK-DUSK-DUST-MOST",
@@ -123,32 +162,32 @@ test "whichever saves fail, each song is as it was last saved, or has this tab's
     at = places[who]
     script = script_words(at)
     tab.set_storage_full(move.is_full)
-    var own = shown[who]
+    var now = shown[who]
     if move.deed is :reload {
       tab.reload()
-      own = saved
+      now = saved
     } else if at > 0
-        and own.turns[at] > 0
-        and (move.deed is :take_back or own.turns[at] == script.size - 1) {
+        and now.turns[at] > 0
+        and (move.deed is :take_back or now.turns[at] == script.size - 1) {
       tab.click("Take back")
-      own.turns[at] -= 1
+      now.turns[at] -= 1
     } else {
-      own.turns[at] += 1
-      enter_words(tab, script[own.turns[at]])
-      if at == 0 { own.best = max(own.best, own.turns[0]) }
-      if at > 0 and own.turns[at] == script.size - 1 { own.records[at] = true }
+      now.turns[at] += 1
+      enter_words(tab, script[now.turns[at]])
+      if at == 0 { now.best = max(now.best, now.turns[0]) }
+      if at > 0 and now.turns[at] == script.size - 1 { now.records[at] = true }
     }
 
     tab.set_storage_full(false)
-    shown[who] = own
+    shown[who] = now
     if not move.is_full {
       for place in 0..3 {
-        if own.turns[place] != saved.turns[place] { shown[other].turns[place] = own.turns[place] }
-        if own.records[place] { shown[other].records[place] = true }
+        if now.turns[place] != saved.turns[place] { shown[other].turns[place] = now.turns[place] }
+        if now.records[place] { shown[other].records[place] = true }
       }
 
-      shown[other].best = max(shown[other].best, own.best)
-      saved = own
+      shown[other].best = max(shown[other].best, now.best)
+      saved = now
     }
 
     for watcher, place in places {

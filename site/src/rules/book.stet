@@ -76,3 +76,59 @@ pub fn Book.keep(
   is_borrowed = is_linked and song.turns.size > 1
   @pages[anthem.name] = Page { words: song.text(), hinted, record, is_borrowed }
 }
+
+// What a tab's book should be, now that the storage holds `stored`. It held `known` when the tab
+// last looked, so whatever else the book has is unsaved.
+pub fn Book.caught_up(self, known: Book, stored: Book) -> Book {
+  claim every anthem: Anthem {
+    has_caught_up(result.page(anthem), anthem, self, known, stored)
+  }
+
+  var merged = copy stored
+  for at, anthem in Anthem.all {
+    invariant every other: Anthem {
+      if Int(other) < at {
+        has_caught_up(merged.page(other), other, self, known, stored)
+      } else {
+        merged.page(other) == stored.page(other)
+      }
+    }
+
+    (own, was, now) = (@page(anthem), known.page(anthem), stored.page(anthem))
+    if own == was { continue }
+    is_replaced = stored.pages.has(anthem.name) and not now.has_attempt_of(was)
+    newest = if is_replaced { now } else { own }
+    merged.pages[anthem.name] = Page { ..newest, record: better(own.record, now.record) }
+  }
+
+  merged
+}
+
+spec fn has_caught_up(page: Page, anthem: Anthem, own: Book, known: Book, stored: Book) -> Bool {
+  (mine, was, now) = (own.page(anthem), known.page(anthem), stored.page(anthem))
+
+  // An anthem that has nothing unsaved is just as it was last saved.
+  if mine == was { return page == now }
+
+  // An attempt that another tab has saved always wins, and nothing else costs this tab a turn.
+  is_saved_since = stored.pages.has(anthem.name) and not now.has_attempt_of(was)
+  page.has_attempt_of(if is_saved_since { now } else { mine })
+    // Neither tab's record gets worse, and none is made up.
+    and is_as_good(page.record, now.record)
+    and is_as_good(page.record, mine.record)
+    and (page.record == now.record or page.record == mine.record)
+}
+
+spec fn is_as_good(record: Int?, other: Int?) -> Bool {
+  if other is some(most) { record is some(turns) and turns <= most } else { true }
+}
+
+// A record outlasts the attempt that set it, so it's no part of one.
+fn Page.has_attempt_of(self, other: Page) -> Bool {
+  @words == other.words and @hinted == other.hinted and @is_borrowed == other.is_borrowed
+}
+
+fn better(record: Int?, other: Int?) -> Int? {
+  turns = record else return other
+  min(turns, other else turns)
+}
