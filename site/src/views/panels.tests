@@ -187,6 +187,65 @@ test "what another tab does while the question waits isn't lost" {
   expect shown_word(tab) == "SAIL"
 }
 
+test "a yes replaces nothing if the song has changed, and the page asks about it as it is now" {
+  other = open_game()
+  enter_words(other, "RING")
+  tab = take_up(lone_link)
+  enter_words(other, "RANG-BANK")
+  tab.click("Replace it")
+  expect written_song(other) == "SING-RING-RANG-BANK"
+  expect tab.is_visible("Yours is at BANK after 3 turns, and it won't be kept.")
+  (answer, kept) = each(("Keep it", "SING-RING-RANG-BANK"), ("Replace it", "SING-SONG-LONE"))
+  tab.click(answer)
+  expect written_song(other) == kept and tab.count(css("dialog")) == 0
+}
+
+test "a turn in another song doesn't make the page ask again" {
+  other = open_game()
+  enter_words(other, "RING")
+  tab = take_up(lone_link)
+  pick_anthem(other, 1)
+  enter_words(other, "SAIL")
+  tab.click("Replace it")
+  expect written_song(tab) == "SING-SONG-LONE" and tab.is_visible(css(".keyboard"))
+  expect shown_word(other) == "SAIL"
+}
+
+test "Start again and New song ask again if the song has changed" {
+  is_anthem = each(true, false)
+  (tab, other) = if is_anthem {
+    (open_anthem(1), open_tab("/"))
+  } else {
+    (open_game(), open_game())
+  }
+
+  (first, more) = if is_anthem { ("SAIL", "SAFE-WAVE") } else { ("SANG", "SANE-WAVE") }
+  enter_words(tab, first)
+  tab.click(if is_anthem { "Start again" } else { "New song" })
+  enter_words(other, more)
+  tab.click("Start anew")
+  expect written_song(other).ends_with("{first}-{more}")
+  expect tab.is_visible(
+    "Yours can still go on, and it won't be kept. It's now at WAVE after 3 turns."
+  )
+  tab.click("Start anew")
+  expect other.count(css(".bar")) == 1 and tab.count(css("dialog")) == 0
+  expect (shown_word(tab) == "SHIP") == is_anthem
+}
+
+test "a yes goes by what the song is now, whether or not the tab heard of the change" {
+  is_link = each(true, false)
+  tab = open_tab(if is_link { lone_link } else { "/" })
+  tab.store(:local, "dome.game", `{"words":"SING-RING"}`)
+  tab.click(if is_link { sing_on } else { "New song" })
+  (sung, is_spared) = each(("SING-KING", true), ("SING-RING", false), ("TONE", false))
+  text = "\{\"words\":\"{sung}\"}"
+  tab.store(:local, "dome.game", text, is_heard: each(true, false))
+  tab.click(if is_link { "Replace it" } else { "Start anew" })
+  expect (tab.stored(:local, "dome.game") == text) == is_spared
+  expect tab.is_visible(css("dialog")) == is_spared
+}
+
 test "with storage full, a song that's taken up lasts as long as the page does" {
   (link, next) = each((lone_link, "LORE"), (loss_link, "VOWS"))
   tab = open_tab(link)
