@@ -42,11 +42,17 @@ claim never uses Storage.set except [
 // A save from an old copy would undo what another tab had done.
 claim before saves.keep(_) { game.catch_up returned _ }
 
-// A song that has even one turn is thrown away only when the player has said that it may be.
-claim before game.start_over() { dialog.confirm returned true or game.song.turns.size == 1 }
+// A song that has even one turn is thrown away only when the player has said yes to that very song.
+claim before game.start_over() {
+  game.song.turns.size == 1
+    or any performance.agrees_to_start_over(asked) returned true { asked == game.song }
+}
 
 claim before game.take_up(anthem, _, _) {
-  dialog.confirm returned true or game.own_song(anthem).turns.size == 1
+  game.own_song(anthem).turns.size == 1
+    or any performance.agrees_to_replace(named, asked) returned true {
+      named == anthem and asked == game.own_song(anthem)
+    }
 }
 
 fn press(event: KeyEvent) {

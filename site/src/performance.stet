@@ -94,22 +94,22 @@ pub action start_new_song() {
   skip if running
 
   _ = game.catch_up()
-  if game.song.turns.size > 1 {
-    is_sure = await dialog.confirm(
-      if game.attempt is none { "Start a new song?" } else { "Start this anthem again?" },
-      detail: if game.is_over {
-        "Yours has ended, and it won't be kept."
-      } else {
-        "Yours can still go on, and it won't be kept."
-      },
-      accept: "Start anew",
-      decline: if game.is_over { "Keep it" } else { "Keep singing" },
-    )
-    if not is_sure { return }
-  }
-
+  own = copy game.song
+  if own.turns.size > 1 and not await agrees_to_start_over(own) { return }
   game.start_over()
   return_to_game()
+}
+
+fn agrees_to_start_over(own: Song) -> Bool {
+  claim dialog.confirm returned result
+
+  is_over = own.latest().choir.is_over()
+  await dialog.confirm(
+    if game.attempt is none { "Start a new song?" } else { "Start this anthem again?" },
+    detail: "Yours {if is_over { "has ended" } else { "can still go on" }}, and it won't be kept.",
+    accept: "Start anew",
+    decline: if is_over { "Keep it" } else { "Keep singing" },
+  )
 }
 
 pub action sing_on() {
@@ -121,15 +121,7 @@ pub action sing_on() {
   _ = game.catch_up()
   own = game.own_song(anthem)
   if own.turns.size > 1 {
-    name = if anthem is some(it) { "attempt at anthem {it.number()}" } else { "free song" }
-    turns = (own.turns.size - 1).with_noun("turn", "turns")
-    is_sure = await dialog.confirm(
-      "Replace your {name}?",
-      detail: "Yours is at {own.latest().choir.word.text()} after {turns}, and it won't be kept.",
-      accept: "Replace it",
-      decline: "Keep it",
-    )
-    if not is_sure { return }
+    if not await agrees_to_replace(anthem, own) { return }
 
     // The tab may have been frozen while the question waited.
     _ = game.catch_up()
@@ -137,6 +129,23 @@ pub action sing_on() {
 
   game.take_up(anthem, linked, is_hinted)
   return_to_game()
+}
+
+fn agrees_to_replace(anthem: Anthem?, own: Song) -> Bool {
+  claim dialog.confirm returned result
+
+  name = if anthem is some(it) { "attempt at anthem {it.number()}" } else { "free song" }
+  await dialog.confirm(
+    "Replace your {name}?",
+    detail: "Yours is {progress(own)}, and it won't be kept.",
+    accept: "Replace it",
+    decline: "Keep it",
+  )
+}
+
+// As in "at RING after 1 turn".
+fn progress(own: Song) -> Text {
+  "at {own.latest().choir.word.text()} after {(own.turns.size - 1).with_noun("turn", "turns")}"
 }
 
 task keep_sounding {
