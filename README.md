@@ -114,6 +114,9 @@ from its opening word, and a reload returns to it.
   An unsaved record or Best still stays, unless the saved one is better.
 - **A tab that has been frozen reads your songs afresh before it changes one.** If the one that it's
   in has moved on, it shows that, and doesn't sing the word that you had typed.
+- **A yes counts only for the song that you were asked about.** If its turns have changed since, the
+  page asks again about the song as it is now, or goes ahead if it has no turn left. A hint, a new
+  record or a change to another song doesn't count.
 
 ## What's proved
 
@@ -162,8 +165,7 @@ short of the screen, the browser's storage and the speakers, as the last list he
   A song is otherwise saved only by a hint, Take back, New song, Start again or Sing on from here.
   The page's only other saves are of Best, Mute and which song is open.
 - New song, Start again and Sing on from here replace a song that has a turn in it only after you've
-  said yes. It isn't proved that the song is still the one that you were asked about: another tab
-  can change it while the question is open, and it's then replaced all the same (REVIEWS.md).
+  said yes to a question about a song with just those turns.
 - When a tab takes in what's stored, a song that another tab has saved since is the one that it
   gets. It keeps its unsaved turns in any other, and no saved or unsaved record or Best gets worse.
 - A song that you take up is saved whole, and marked as coming from a link. A free song then has
@@ -186,7 +188,7 @@ short of the screen, the browser's storage and the speakers, as the last list he
   in the song that's open, and that Hint shows the word that was chosen and marks it as a hint.
 - **Storage.** That a save is really written, with its marks, to the right song, and is there after
   a reload. Found and the records rely on those marks. Also Best, and what a new song begins with.
-  That a tab reads the storage truly, and just before it saves.
+  That a tab reads the storage truly, just before it saves and again after a yes.
 - **Links.** That the song, anthem and mark of hints that are taken up are those in the address, and
   that the song of yours which is checked for turns is the one that would go.
 - **The search.** That the pars are right, and that an anthem's hint comes, and leads where it

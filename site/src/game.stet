@@ -170,7 +170,6 @@ fn undo_turn() {
 }
 
 pub fn start_over() {
-  _ = catch_up()
   clear_draft()
   if place.anthem is some(anthem) { return save(Song(anthem.opening()), []) }
   others = words.openings.filter(word => word != @song.turns[0].choir.word)

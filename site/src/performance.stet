@@ -94,19 +94,29 @@ pub action start_new_song() {
   skip if running
 
   _ = game.catch_up()
-  own = copy game.song
-  if own.turns.size > 1 and not await agrees_to_start_over(own) { return }
+  var has_changed = false
+  while game.song.turns.size > 1 {
+    asked = copy game.song
+    if not await agrees_to_start_over(asked, has_changed) { return }
+
+    // A yes counts for nothing if another tab changed the song while the question waited.
+    _ = game.catch_up()
+    if game.song == asked { break }
+    has_changed = true
+  }
+
   game.start_over()
   return_to_game()
 }
 
-fn agrees_to_start_over(own: Song) -> Bool {
+fn agrees_to_start_over(own: Song, has_changed: Bool) -> Bool {
   claim dialog.confirm returned result
 
   is_over = own.latest().choir.is_over()
+  warning = "Yours {if is_over { "has ended" } else { "can still go on" }}, and it won't be kept."
   await dialog.confirm(
     if game.attempt is none { "Start a new song?" } else { "Start this anthem again?" },
-    detail: "Yours {if is_over { "has ended" } else { "can still go on" }}, and it won't be kept.",
+    detail: if has_changed { "{warning} It's now {progress(own)}." } else { warning },
     accept: "Start anew",
     decline: if is_over { "Keep it" } else { "Keep singing" },
   )
@@ -119,12 +129,11 @@ pub action sing_on() {
   anthem = @linked_attempt?.anthem
   is_hinted = @linked_attempt?.is_hinted else false
   _ = game.catch_up()
-  own = game.own_song(anthem)
-  if own.turns.size > 1 {
-    if not await agrees_to_replace(anthem, own) { return }
-
-    // The tab may have been frozen while the question waited.
+  while game.own_song(anthem).turns.size > 1 {
+    asked = game.own_song(anthem)
+    if not await agrees_to_replace(anthem, asked) { return }
     _ = game.catch_up()
+    if game.own_song(anthem) == asked { break }
   }
 
   game.take_up(anthem, linked, is_hinted)
