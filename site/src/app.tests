@@ -132,6 +132,35 @@ test "the page warns of a word that would end the song" {
   expect shown_advice(tab) == "WING would be the last word of the song."
 }
 
+test "the page warns of a word that only held chords and the ending can follow" {
+  (sung, holds) = each(
+    ("SILO-KILO-OILY-IDLY", 1),
+    ("HUNG-BURG-BERG-KERB-VERY-SEXY-FOXY-WAXY-MAXI-MATH-MAMA-MEMO-PESO-DESK-DEFY", 2),
+  )
+  tab = open_game()
+  enter_words(tab, sung)
+  type_letters(tab, "IFFY")
+  expect tab.texts(css(".advice.urgent")) == ["IFFY would be the last word of the song."]
+  tab.press("enter")
+  for _ in 0..holds { tab.click("Hold") }
+  expect shown_word(tab) == "IFFY" and tab.is_visible("The song has ended")
+}
+
+test "a word that the song can go on from gets no warning, even if the choir must hold first" {
+  (sung, typed, advice) = each(
+    ("SILO-KILO-OILY-IDLY", "EDDY", "EDDY fits, and leaves 8 words to go on with."),
+    (
+      "BINS-BASS-BALL-DOLL-DORM-DODO-UNDO-INTO-INKY",
+      "IFFY",
+      "IFFY fits, but the choir must then hold its chord.",
+    ),
+  )
+  tab = open_game()
+  enter_words(tab, sung)
+  type_letters(tab, typed)
+  expect tab.texts(css(".advice.ready")) == [advice]
+}
+
 // These counts were worked out by a separate program.
 test "the page counts the words that fit, now and after the one that's typed" {
   tab = open_game()

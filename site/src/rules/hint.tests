@@ -7,6 +7,14 @@ test "a hint finds the only word that's left, and there's none when no word is" 
   expect suggest(song_of(each("SING-RING-KING-WING", dead_end))) is none
 }
 
+// ONYX is new to this song, but only held chords and the ending can follow it.
+test "a hint would sooner repeat a word than give one that's certain to end the song" {
+  sung = "SING-SWAG-SMUG-CHUG-CRUX-DRUB-DRIP-ARIA-ALGA-ALLY-ABLY-ONLY-OOZY-ORZO-OUZO-FUZZ-QUIZ-"
+    + "BUZZ-JAZZ-HAZY-RAZZ-RACE-ROCK-LICK-PICK-MINK-TINY-TUNS-BUNG-BUFF-RUFF-DOFF-DOJO-MOJO-COHO-"
+    + "ECHO-ACHY-ICKY-INKY-IRKS-ILLS-PLUS-PUBS-PUMP-PUTT-AUTO-VETO-ONTO"
+  expect suggest(song_of(sung)) == word("ORZO")
+}
+
 test "following the hints reaches dawn from any opening, without a word twice" {
   set_time_limit(120s)
   var song = Song(words.openings[each(0..words.openings.size)])

@@ -16,3 +16,9 @@ test "a way can have a held chord, which takes a turn" {
   expect route.toward_finish(song_of(dead_end), 1) is none
   expect route.toward_finish(song_of(dead_end), 2) == word("IFFY")
 }
+
+test "a way to a goal won't do if only held chords and the ending can follow it" {
+  route = Route([word("IFFY"), word("DEFY")])
+  expect route.toward_next_goal(song_of("SING-SILO-KILO-OILY-IDLY"), 1) is none
+  expect route.toward_next_goal(song_of(dead_end.strip_suffix("-IFFY") else ""), 1) == word("IFFY")
+}
