@@ -1,5 +1,5 @@
 // The sentence under the choir, which says what to do next or why a word won't do.
-import ./rules/choir { Choir, Refusal, Singer, is_legal }
+import ./rules/choir { Choir, Refusal, Singer, is_at_last_word, is_legal }
 import ./rules/draft { Draft }
 import ./rules/song { Turn }
 import ./rules/words { Word }
@@ -17,9 +17,9 @@ pub fn for_draft(turn: Turn, draft: Draft) -> Advice {
   claim if result.tone == :refused { not turn.choir.allows(shown) }
   claim if result.tone == :ready { turn.choir.allows(shown) }
 
-  // A new word is approved of unless it would end the song.
+  // A new word is approved of unless no other word could ever follow it.
   claim if is_legal(turn.choir, shown) {
-    result.tone == if turn.choir_after(shown).is_over() { :urgent } else { :ready }
+    result.tone == if is_at_last_word(turn.choir_after(shown)) { :urgent } else { :ready }
   }
 
   word = draft.over(turn.choir.word)

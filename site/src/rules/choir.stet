@@ -83,6 +83,23 @@ pub spec fn is_legal(choir: Choir, next: Word) -> Bool {
   }
 }
 
+// Whether the choir would have the breath to hold its chord for so many turns, and could then
+// change to this word.
+pub spec fn is_legal_later(choir: Choir, holds: Int, next: Word) -> Bool {
+  words.listed.has(next) and 1 <= choir.word.distance(next) <= 2 and every at in 0..4 {
+    choir.echo_turns(next.letters[at]) <= holds
+      and choir.breaths[at] >= holds
+      and (choir.breaths[at] > holds or next.letters[at] != choir.word.letters[at])
+  }
+}
+
+// No other word can be sung, however long the choir holds this one.
+pub spec fn is_at_last_word(choir: Choir) -> Bool {
+  every holds in 0..=full_breath {
+    every next: Word { not is_legal_later(choir, holds, next) }
+  }
+}
+
 spec fn is_true_of(reason: Refusal, choir: Choir, next: Word) -> Bool {
   match reason {
     :unchanged => next == choir.word

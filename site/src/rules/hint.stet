@@ -1,7 +1,7 @@
 // A word for a player who's stuck. The game ends only when there's no word left, so there has to be
 // a way to find the last of them.
 import ./anthem { Attempt }
-import ./choir { is_legal }
+import ./choir { is_at_last_word, is_legal }
 import ./route { Route }
 import ./song { Song }
 import ./words { Word }
@@ -13,6 +13,13 @@ pub fn suggest(song: Song) -> Word? {
     is_legal(choir, word)
   } else {
     every word: Word { not is_legal(choir, word) }
+  }
+
+  // A hint is never the last word while another would let the song go on.
+  claim if result is some(word) and is_at_last_word(song.latest().choir_after(word)) {
+    every other: Word {
+      if is_legal(choir, other) { is_at_last_word(song.latest().choir_after(other)) }
+    }
   }
 
   song.latest().choir.ways_on().max_by(word => merit(song, word))
