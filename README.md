@@ -61,6 +61,10 @@ The brief left these open, and the owner has accepted them:
 - **A word may be sung again,** since refusing it could end a game that a listed word would save. It
   doesn't move the night on. The score counts the different words that you found without a hint.
 
+The advice warns that a word would be the last if only held chords and the ending could follow it,
+and hints take such a word to end the song too. If the choir must hold but can then go on, the advice
+says so, with no warning. Either word is accepted.
+
 ## Anthems
 
 Anthems opens a book of twelve. Each has an opening word, three goals to sing in order, and a par,
@@ -144,9 +148,11 @@ short of the screen, the browser's storage and the speakers, as the last list he
 - Straight after the Soprano's letter or a hint, four more letters make just that word. After you
   pick a singer, letters run on to the Soprano, and those before that singer stay as they were.
 - The advice never objects to a word that would be accepted, or approves of one that wouldn't. It
-  warns of any change that would end the song, and the reason that it picks for a refusal is true.
+  warns of a new word exactly when no other could follow it, even after held chords, and the reason
+  that it picks for a refusal is true.
 - The word that's chosen as a hint can be sung, and the free song has a hint whenever any word can
-  be. Saving a hint changes no turn, and forgets no earlier hint.
+  be. That hint is never a last word if another would do. Saving a hint changes no turn, and forgets
+  no earlier hint.
 
 **Anthems**
 

@@ -57,13 +57,17 @@ def moves(sung):
     return changes or ([] if tired else [word])
 
 
+def has_another_word(sung):
+    return has_another_word(sung + sung[-1:]) if moves(sung) == sung[-1:] else bool(moves(sung))
+
+
 def can_begin(sung, word, goals, turns, may_end):
     return can_sing(sung + [word], goals[word == goals[0]:], turns - 1, may_end)
 
 
 def can_sing(sung, goals, turns, may_end):
     if not goals:
-        return turns >= 0 and (may_end or bool(moves(sung)))
+        return turns >= 0 and (may_end or has_another_word(sung))
     legs = [steps_to(goal).get(start, 99) for start, goal in zip([sung[-1], *goals], goals)]
     if sum(legs) > turns:
         return False

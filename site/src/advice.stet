@@ -50,15 +50,19 @@ fn prompt(choir: Choir) -> Advice {
   }
 }
 
-// Looks one turn ahead, so that a word never ends the song without a warning.
+// Looks past any held chords, so that a word never ends the song without a warning.
 fn preview(turn: Turn, word: Word) -> Advice {
   after = turn.choir_after(word)
-  if after.is_over() {
+  if not after.can_go_on() {
     return Advice { text: "{word.text()} would be the last word of the song.", tone: :urgent }
   }
 
-  ways_on = after.ways_on().size.with_noun("word", "words")
-  Advice { text: "{word.text()} fits, and leaves {ways_on} to go on with.", tone: :ready }
+  outlook = match after.ways_on().size {
+    0 => "but the choir must then hold its chord"
+    ways_on => "and leaves {ways_on.with_noun("word", "words")} to go on with"
+  }
+
+  Advice { text: "{word.text()} fits, {outlook}.", tone: :ready }
 }
 
 pub fn explain(choir: Choir, word: Word, refusal: Refusal) -> Advice {

@@ -205,3 +205,42 @@ pub fn Choir.after(self, next: Word, echo_length: EchoLength) -> Choir? {
 
   Choir { word: next, breaths, lingering }
 }
+
+// Whether another word can be sung, either now or after the chords that have to be held first.
+pub fn Choir.can_go_on(self) -> Bool {
+  claim result == not is_at_last_word(self)
+
+  var choir = copy self
+  loop {
+    invariant is_at_last_word(choir) == is_at_last_word(self)
+
+    prove every next: Word { is_legal_later(choir, 0, next) == is_legal(choir, next) }
+    if words.listed.any(next => choir.refusal(next) is none) { return true }
+
+    prove every next: Word { not is_legal(choir, next) }
+    if choir.breaths.has(0) { return false }
+
+    // A held chord abandons no letter, so the length of an echo doesn't matter.
+    held = choir.after(choir.word, longest_echo) else panic("a blocked choir with breath may hold")
+    proof holding_loses_no_word(choir, held)
+    choir = held
+  }
+}
+
+proof fn holding_loses_no_word(choir: Choir, held: Choir) {
+  require choir.must_hold(), held.word == choir.word, follows(choir, held, longest_echo)
+  claim is_at_last_word(held) == is_at_last_word(choir)
+
+  prove every next: Word { not is_legal_later(choir, 0, next) }
+  prove every holds in 0..=full_breath {
+    every next: Word {
+      is_legal_later(held, holds, next) == is_legal_later(choir, holds + 1, next)
+    }
+  }
+
+  prove every holds in 1..=full_breath {
+    every next: Word {
+      is_legal_later(choir, holds, next) == is_legal_later(held, holds - 1, next)
+    }
+  }
+}

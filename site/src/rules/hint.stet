@@ -28,7 +28,7 @@ pub fn suggest(song: Song) -> Word? {
 // The best word doesn't end the song, is new to it, and leaves the most ways on, in that order.
 fn merit(song: Song, word: Word) -> (Bool, Bool, Int) {
   after = song.latest().choir_after(word)
-  (not after.is_over(), not song.has_sung(word), after.ways_on().size)
+  (after.can_go_on(), not song.has_sung(word), after.ways_on().size)
 }
 
 // How far a hint looks for the next goal, once par is out of reach.

@@ -65,7 +65,7 @@ test "after the finish, and when no word fits, an anthem's hint is the free song
 // Whether these goals can be sung in this many turns. It shares nothing with route.stet, and goes
 // only by the fact that a turn changes at most two letters.
 fn can_sing(song: Song, goals: [Word], turns: Int, may_end: Bool) -> Bool {
-  if goals.is_empty() { return may_end or not song.latest().choir.is_over() }
+  if goals.is_empty() { return may_end or has_another_word(song) }
   held = song.latest().choir.word
   if goals[0].letters.any(letter => song.latest().choir.echo_turns(letter) >= turns) {
     return false
@@ -78,6 +78,12 @@ fn can_sing(song: Song, goals: [Word], turns: Int, may_end: Bool) -> Bool {
       and next.distance(goals[0]) <= 2 * (turns - 1 - later)
       and can_begin(song, next, goals, turns, may_end)
   })
+}
+
+fn has_another_word(song: Song) -> Bool {
+  var held = copy song
+  while held.latest().choir.must_hold() { _ = held.sing(song.latest().choir.word) }
+  not held.latest().choir.is_over()
 }
 
 fn can_begin(song: Song, next: Word, goals: [Word], turns: Int, may_end: Bool) -> Bool {

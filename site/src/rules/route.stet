@@ -45,7 +45,7 @@ fn Route.extend(self, edit song: Song, place: Place, legs: [Leg], turns: Int) ->
     if leg.steps[next] >= time_allowed or not song.sing(words.listed[next]) { continue }
     rest = if next == leg.goal { legs[1..] } else { legs }
     is_found = if rest.is_empty() {
-      leg.is_last or not song.latest().choir.is_over()
+      leg.is_last or song.latest().choir.can_go_on()
     } else {
       @extend(edit song, next, rest, turns - 1)
     }
