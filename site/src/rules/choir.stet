@@ -231,16 +231,9 @@ proof fn holding_loses_no_word(choir: Choir, held: Choir) {
   require choir.must_hold(), held.word == choir.word, follows(choir, held, longest_echo)
   claim is_at_last_word(held) == is_at_last_word(choir)
 
-  prove every next: Word { not is_legal_later(choir, 0, next) }
   prove every holds in 0..=full_breath {
     every next: Word {
       is_legal_later(held, holds, next) == is_legal_later(choir, holds + 1, next)
-    }
-  }
-
-  prove every holds in 1..=full_breath {
-    every next: Word {
-      is_legal_later(choir, holds, next) == is_legal_later(held, holds - 1, next)
     }
   }
 }
