@@ -71,6 +71,13 @@ test "a reload returns to this tab's song, and a new tab opens the last that was
   expect second.is_visible("Anthem 1: sing the goals in order")
 }
 
+test "a new tab opens the song that was last chosen, even in a tab that was already in it" {
+  (first, second) = (open_game(), open_game())
+  pick_anthem(first, 1)
+  pick_free_song(second)
+  expect shown_word(open_tab("/")) == "SING"
+}
+
 test "another tab's turn clears a draft only in the same song" {
   (tab, other) = (open_anthem(1), open_game())
   enter_words(tab, "SKIP")

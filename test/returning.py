@@ -1,0 +1,39 @@
+#!/usr/bin/env python3
+"""Goes Back in the built game, which a page test can't do with the page kept alive, and reloads."""
+import sys
+
+sys.dont_write_bytecode = True
+from chromium import blank_tab, expect
+
+WRITTEN = "[...document.querySelectorAll('.bar .word')].map(it => it.textContent).join('-')"
+
+
+def sing(tab, word):
+    tab.press(*word.lower(), "Enter")
+    tab.wait_until(f"{WRITTEN}.endsWith('{word}')")
+
+
+def move(tab, step):
+    tab.run(f"window.isLeft = true; addEventListener('pageshow', () => window.isLeft = false); {step}")
+    tab.wait_until("!window.isLeft && document.querySelector('.singers')")
+
+
+def expect_song(tab, song, when):
+    expect(tab.run(WRITTEN) == song, f"the tab shows {song} {when}", tab.run(WRITTEN))
+
+
+with blank_tab() as tab:
+    tab.visit()
+    tab.click("Anthems")
+    tab.wait_for_text("Close the book")
+    tab.click("Anthem 1, SHIP: SAIL, WAVE, HOME")
+    tab.wait_until("!document.querySelector('dialog')")
+    sing(tab, "SAIL")
+    move(tab, "location.search = 'song=SING-SONG-LONE'")
+    tab.click("Sing on from here")
+    tab.wait_until("document.querySelector('.keyboard')")
+    move(tab, "history.back()")
+    expect_song(tab, "SHIP-SAIL", "after Back")
+    sing(tab, "WAIT")
+    move(tab, "location.reload()")
+    expect_song(tab, "SHIP-SAIL-WAIT", "after a reload")
