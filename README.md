@@ -72,7 +72,9 @@ which is the fewest turns that it can take. The rules and the music are those of
 the goals, Turns and Par take the place of Found and Best.
 
 - **Each keeps its own attempt and record,** and nothing done in one song changes another. A reload
-  returns to the song that the tab was in, and a new tab opens the one that was last opened.
+  returns to the song that the tab was showing, and Back to the one that you left there. A new tab
+  opens the one that you last chose in any tab, from the book or by a link's Sing on from here or Try
+  this anthem. Neither a reload nor Back is a choice.
 - **A goal counts only when it's next.** The third finishes the anthem, even if it ends the song,
   and you may sing on. A held chord is a turn.
 - **The record** is the fewest turns of any finish that you sang without hints, and never gets
@@ -214,6 +216,7 @@ short of the screen, the browser's storage and the speakers, as the last list he
   took under a fifth of a second on a desktop processor (test/hinting.py).
 - That any hint marks an attempt, that Take back restores the chord, and that nothing done in one
   song changes another, through reloads, links, two tabs at once and a tab that has been frozen.
+- Which song a reload, a new tab and Back open (test/returning.py).
 - That whichever saves fail, two tabs show and store what a plain model says.
 - Which links offer Sing on from here, what its question says, and that it goes on from the link's
   last turn and touches no other song, even with a link of 1,500 turns (test/continuing.py).
