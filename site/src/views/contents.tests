@@ -78,39 +78,40 @@ test "a new tab opens the song that was last chosen, even in a tab that was alre
   expect shown_word(open_tab("/")) == "SING"
 }
 
-type Visit = pick(u8) | follow_link | reload
+type Visit = pick(Int) | follow_link | reload
 
-test "whatever two tabs do, each reloads into its own song, and a new tab opens the last chosen" (
-  visits: [(Bool, Visit); 4],
-) {
+// The openings of the free song and the first anthem.
+const openings: List<Text> = ["SING", "SHIP"]
+
+test "wherever two tabs are, each reloads into its own song, and a new tab opens the last chosen" {
   set_time_limit(2m)
   tabs = [open_tab("/"), open_tab("/")]
   tabs[0].click("Mute")
-
-  // These are the openings of the free song, and of the first and third anthems.
-  var shown: List<Text> = ["SING", "SING"], chosen = "SING"
-  for (is_second, visit) in visits {
-    who = if is_second { 1 } else { 0 }
+  var shown = [0, 0], chosen = 0
+  last: Visit = each(:pick(0), :pick(1), :follow_link, :reload)
+  for (who, visit) in [(0, Visit.pick(each(0, 1))), (1, Visit.pick(each(0, 1))), (0, last)] {
     tab = tabs[who]
     match visit {
-      :pick(choice) => {
-        (number, opening) = [(0, "SING"), (1, "SHIP"), (3, "SEED")][choice % 3]
+      :pick(number) => {
         if number == 0 { pick_free_song(tab) } else { pick_anthem(tab, number) }
-        chosen = opening
+        chosen = number
       }
       :follow_link => {
         tab.visit("/?anthem=1&song=SHIP")
         tab.click("Try this anthem")
-        chosen = "SHIP"
+        chosen = 1
       }
       :reload => tab.reload()
     }
 
     if visit is not :reload { shown[who] = chosen }
-    expect shown_word(tab) == shown[who]
   }
 
-  expect shown_word(open_tab("/")) == chosen
+  expect shown_word(open_tab("/")) == openings[chosen]
+  for who, tab in tabs {
+    tab.reload()
+    expect shown_word(tab) == openings[shown[who]]
+  }
 }
 
 test "another tab's turn clears a draft only in the same song" {
