@@ -115,15 +115,17 @@ class SiteHandler(http.server.SimpleHTTPRequestHandler):
         pass
 
 
-def start_chromium(profile):
+def start_chromium(profile, has_scrollbars):
     names = [os.environ.get("CHROME_PATH"), "chromium", "chromium-browser", "google-chrome"]
     program = next((name for name in names if name and shutil.which(name)), None)
     expect(program, "Chromium is on PATH, or named by CHROME_PATH", "none")
     flags = [
         "--headless", "--remote-debugging-pipe", f"--user-data-dir={profile}", "--mute-audio",
         "--autoplay-policy=document-user-activation-required", "--disable-background-networking",
-        "--disable-component-update", "--disable-dev-shm-usage", "--hide-scrollbars",
+        "--disable-component-update", "--disable-dev-shm-usage",
     ]
+    if not has_scrollbars:
+        flags.append("--hide-scrollbars")
     if os.environ.get("STET_NO_BROWSER_SANDBOX") == "1":
         flags.append("--no-sandbox")
 
@@ -135,14 +137,14 @@ def start_chromium(profile):
 
 
 @contextlib.contextmanager
-def blank_tab():
+def blank_tab(has_scrollbars=False):
     handler = functools.partial(SiteHandler, directory=os.environ["SITE"])
     with (
         http.server.ThreadingHTTPServer(("127.0.0.1", 0), handler) as server,
         tempfile.TemporaryDirectory(ignore_cleanup_errors=True) as profile,
     ):
         threading.Thread(target=server.serve_forever, daemon=True).start()
-        process = start_chromium(profile)
+        process = start_chromium(profile, has_scrollbars)
         try:
             yield Tab(process, f"http://127.0.0.1:{server.server_port}")
         finally:
