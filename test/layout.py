@@ -1,7 +1,19 @@
 """Measures the built game's layout, for the scripts that check it."""
 import json
+import pathlib
+import re
 
 from chromium import blank_tab, expect
+from songs import FINISHED_NIGHT, NIGHT
+
+# A finished anthem has the most to show. Here it's at a link, the longest advice, the welcome and an ending.
+CROWDED = [
+    f"?anthem=2&hints=1&song={FINISHED_NIGHT}", (2, f"{FINISHED_NIGHT}-BOIL-SAIL-SEAL-SLAW-GNAW"),
+    (2, FINISHED_NIGHT, False), (2, f"{FINISHED_NIGHT}-BLOB-BLAB-SLAB-GLIB"),
+]
+
+# These have a full dome under the hour's banner, and the longest ending.
+FULL = [(2, NIGHT), (0, NIGHT), (2, NIGHT, False), f"?anthem=2&song={NIGHT}", f"?song={NIGHT}", (2, "SING-RING-KING-WING")]
 
 # Time stands still for whatever would go away by itself, and nothing can be saved.
 STANDSTILL = """{
@@ -60,6 +72,20 @@ FAULTS = """() => {
   }
   return faults
 }"""
+
+
+def thresholds(side):
+    """The least width or height that's promised, and each at which a style sheet changes the layout."""
+    site = pathlib.Path(__file__).parent.parent / "site"
+    styles = "".join(it.read_text() for it in [site / "style.css", *site.glob("src/**/*.css")])
+    return sorted({320, 568, *(round(16 * float(it)) for it in re.findall(rf"\({side} [<>=]+ ([\d.]+)rem", styles))})
+
+
+def windows(widths, heights):
+    """Those of these sizes that are promised, with the two nearest to square for each side."""
+    sizes = {(width, height) for width in widths for height in heights}
+    sizes |= {(side + more, side) for side in heights for more in [0, 1]}
+    return sorted(it for it in sizes if min(it) >= 320 and max(it) >= 568)
 
 
 def open_scene(tab, anthem, song, is_singing=True):
