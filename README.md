@@ -35,8 +35,13 @@ If Tab has taken the focus to a button since you last typed a letter, Enter pres
 Otherwise it sings the word that you've started, whichever button was last clicked. A click that
 takes the focus away from a button undoes the Tab, unless it's in a dialog.
 
-On a phone, the echoes, the singers, the advice and the keys are all in view together, side by side
-if it's held sideways. Notices and toasts are at the top, clear of the keys. A small window shows
+In any window that's at least 568 by 320, or at least 320 by 568, the echoes, singers, advice, goals,
+result, keys, top buttons and a link's buttons are all in view together. No text is under 10 pixels,
+and no key is under 24 by 32. Smaller windows may scroll. A short, wide window has the choir beside
+the keys, and the written song below them.
+
+Notices and toasts are clear of the keys, and in a small window they're at the top. There's sure to
+be room for them only in the eight sizes that test/reaching.py lists. A small window shows
 just the newest two toasts, or one along with a notice, and on an upright phone a toast takes the
 place of the hour's banner.
 
@@ -226,6 +231,10 @@ short of the screen, the browser's storage and the speakers, as the last list he
   and an anthem's result, all that's needed for play is in view and uncovered, no text is under 10
   pixels or runs into other text, and no key is under 24 by 32. A link's three buttons are in
   view in those sizes too, with toasts. No real phone has been tried (test/reaching.py).
+- That the same holds without notices and toasts, with touch or a mouse and its scrollbar, in six
+  short windows (test/fitting.py) and in the smallest that each layout is used for
+  (test/squeezing.py). slow/sweeping.py, which is run by hand, tries several hundred sizes. All of
+  this is with the fonts of one Linux machine, and the browser's usual size of type.
 - What a player hears, measured on its way to the speakers: the chord and its changes, an echo, a
   replay, and that Mute silences everything within a quarter of a second (test/hearing.py).
 - That the downloaded sound has the score's notes at their times, a breath for just the singers who

@@ -10,6 +10,8 @@
   --echo: #b4d3ff;
   --alarm: #ff9d8a;
   --pane: rgb(10 8 22 / 0.62);
+  /* A hundredth of the width that the keys and the text around them have. */
+  --column: 1vw;
   --key-height: clamp(2.3rem, 5.4vh, 3rem);
   --advice-height: 3.3rem;
   --singer-width: clamp(5rem, 15vh, 10.5rem);
@@ -28,7 +30,7 @@ dialog, .toast { background: #1a162c; color: var(--ink); }
 .toasts { width: 14.5rem; }
 
 /* On a small one they're at the top, where the page makes room for two, or for one and a notice. */
-@media (width < 66rem) {
+@media (width < 66rem), (height < 36rem) {
   .toasts { --toasts-inset: 0 auto auto 0.6rem; width: min(100% - 1.2rem, 26rem); }
 
   .toast {
@@ -44,14 +46,20 @@ dialog, .toast { background: #1a162c; color: var(--ink); }
   .page:has(.toast + .toast):not(:has(.notices [role])) { --toast-room: calc(2 * var(--toast-height)); }
 }
 
-/* A small phone, held upright. */
-@media (width < 34rem) and (height < 40rem) {
+/* A small phone held upright, or a window of that height. */
+@media (orientation: portrait) and (height < 40rem) {
   :root { --advice-height: 2.6rem; --singer-width: 4.2rem; }
 }
 
-/* A phone that's held sideways. */
-@media (width < 66rem) and (height < 34rem) and (orientation: landscape) {
-  :root { --key-height: clamp(2.3rem, 12vh, 3rem); }
+/* A phone that's held sideways, or any window that's too short to have the keys under the choir. */
+@media (orientation: landscape) and ((height < 36rem) or ((width < 66rem) and (height < 44rem))) {
+  :root {
+    --column: 0.5vw;
+    --key-height: clamp(2.1rem, 25vh - 2.9rem, 3rem);
+    --advice-height: clamp(2.6rem, 13vh, 3.3rem);
+    --singer-width: clamp(5rem, 20vh, 10.5rem);
+  }
+
   .toasts { width: 45%; }
 }
 

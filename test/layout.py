@@ -78,7 +78,8 @@ def thresholds(side):
     """The least width or height that's promised, and each at which a style sheet changes the layout."""
     site = pathlib.Path(__file__).parent.parent / "site"
     styles = "".join(it.read_text() for it in [site / "style.css", *site.glob("src/**/*.css")])
-    return sorted({320, 568, *(round(16 * float(it)) for it in re.findall(rf"\({side} [<>=]+ ([\d.]+)rem", styles))})
+    conditions = " ".join(re.findall(rf"\([^()]*\b{side} [<>][^()]*\)", styles))
+    return sorted({320, 568, *(round(16 * float(it)) for it in re.findall(r"([\d.]+)rem", conditions))})
 
 
 def windows(widths, heights):

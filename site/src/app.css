@@ -58,8 +58,8 @@ main {
   font: inherit;
 }
 
-/* A phone that's held sideways has the choir on the left, and the keys on the right. */
-@media (width < 66rem) and (height < 34rem) and (orientation: landscape) {
+/* A short window, such as a phone held sideways, has the choir on the left, and the keys on the right. */
+@media (orientation: landscape) and ((height < 36rem) or ((width < 66rem) and (height < 44rem))) {
   .screen {
     grid-template:
       "dome masthead" 2.75rem
@@ -68,8 +68,8 @@ main {
       "dome finale" auto
       "dome panel" 1fr
       "singers panel" auto
-      / minmax(0, 1fr) minmax(0, 1.1fr);
-    column-gap: 1rem;
+      / minmax(0, 1fr) minmax(17.5rem, 1.1fr);
+    column-gap: clamp(0.25rem, 10vw - 3.3rem, 1rem);
     padding-block: 0 0.5rem;
   }
 
@@ -77,15 +77,15 @@ main {
 
   .page::after {
     background:
-      linear-gradient(transparent 55svh, #0c0b16 95svh),
+      linear-gradient(transparent calc(100svh - 11rem), #0c0b16 95svh),
       linear-gradient(to right, transparent 46%, rgb(12 11 22 / 0.85) 56%);
   }
 }
 
-@media (width >= 66rem) {
+@media (width >= 66rem) and (height >= 36rem) {
   .page {
     grid-template: "masthead stage sheet" auto "hours stage sheet" minmax(0, 1fr) / 14.5rem 1fr 14.5rem;
-    height: max(100dvh, 36rem);
+    height: 100dvh;
     padding: 1.3rem;
   }
 

@@ -56,11 +56,11 @@ stop, .wall, .stars { transition: stop-color 4s, fill 4s, opacity 4s; }
 @keyframes drift { 50% { translate: 5px -6px; } }
 @keyframes ripple { 0% { scale: 0.55; } 25% { opacity: 0.4; } 100% { scale: 1.2; opacity: 0; } }
 
-@media (width < 34rem), (width < 66rem) and (height < 34rem) {
+@media (width < 34rem), (height < 36rem), (width < 66rem) and (height < 54rem) {
   /* No echo floats as high as the oculus, so a short dome gives that up before its echoes shrink. */
-  svg { top: auto; height: 135%; }
+  svg { top: auto; height: 130%; }
   .echo { font-size: 50px; }
-  .turns { font-size: 24px; translate: 5px 2px; }
+  .turns { font-size: 26px; translate: 5px 2px; }
   .herald { margin-block: 0.2rem 0; padding: 0.1rem 0.8rem; font-size: 0.9rem; }
 }
 
@@ -70,15 +70,15 @@ stop, .wall, .stars { transition: stop-color 4s, fill 4s, opacity 4s; }
 }
 
 /* In a short window, so has an anthem's result. */
-@media (width < 34rem) and (height < 44rem), (width >= 66rem) and (height < 44rem) {
+@media (orientation: portrait) and (height < 44rem), (width >= 66rem) and (36rem <= height < 44rem) {
   :global(.finished) .herald { display: none; }
 }
 
-@media (width < 66rem) and (height < 34rem) and (orientation: landscape) {
+@media (orientation: landscape) and ((height < 36rem) or ((width < 66rem) and (height < 44rem))) {
   .dome { padding-top: var(--toast-room); }
 }
 
 /* A large dome has room for the banner above its echoes. */
-@media (width >= 66rem) {
+@media (width >= 66rem) and (height >= 36rem) {
   [role="status"] { height: 0; }
 }

@@ -14,7 +14,7 @@
   background: rgb(36 23 5 / 0.88);
   box-shadow: 0 0 1.2em rgb(240 195 110 / 0.5);
   color: #ffe3a6;
-  font: clamp(0.85rem, 3.7vw, 1.05rem)/1.2 var(--font-heading);
+  font: clamp(0.85rem, 3.7 * var(--column), 1.05rem)/1.2 var(--font-heading);
   text-align: center;
   animation: proclaim 1.6s ease-out;
 }
@@ -46,16 +46,16 @@ i {
 @keyframes bloom { 12%, 60% { opacity: 1; } }
 @keyframes ascend { 15%, 70% { opacity: 1; } to { top: 15%; rotate: 180deg; } }
 
-@media (width < 27rem), (width < 66rem) and (height < 34rem) {
+@media (width < 27rem), (orientation: landscape) and (width < 66rem) and (height < 44rem) {
   .result :global(svg) { display: none; }
 }
 
-@media (width >= 66rem) {
+@media (width >= 66rem) and (height >= 36rem) {
   .result { margin-block: 0.6rem 0.4rem; padding-block: 0.3em; font-size: clamp(1.2rem, 1.9vw, 1.7rem); }
 }
 
 /* A short dome can't spare any height, but has room for this above its echoes. */
-@media (width >= 66rem) and (height < 44rem) {
+@media (width >= 66rem) and (36rem <= height < 44rem) {
   .finale { height: 0; }
   .result { margin-block: 0.3rem 0; padding-block: 0.15em; font-size: 1.1rem; }
 }

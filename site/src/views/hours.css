@@ -14,8 +14,8 @@ li[aria-current="true"] { color: var(--gold); }
 .track { display: block; height: 3px; border-radius: 2px; background: rgb(255 240 215 / 0.16); }
 .track i { display: block; height: 100%; border-radius: 2px; background: var(--gold); transition: width 1s; }
 
-p { margin: 0; font: italic clamp(0.85rem, 4vw, 0.95rem) var(--font-heading); }
-dl { display: flex; gap: clamp(0.5rem, 3vw, 0.9rem); margin: 0; }
+p { margin: 0; font: italic clamp(0.85rem, 4 * var(--column), 0.95rem) var(--font-heading); }
+dl { display: flex; gap: clamp(0.5rem, 3 * var(--column), 0.9rem); margin: 0; }
 dl div { display: flex; align-items: baseline; gap: 0.35rem; }
 dt { color: var(--faint); font-size: 0.7rem; letter-spacing: 0.12em; text-transform: uppercase; }
 dd { margin: 0; font: 1.1rem/1 var(--font-heading); }
@@ -25,7 +25,7 @@ dd { margin: 0; font: 1.1rem/1 var(--font-heading); }
   :global(.page:has(.anthem):has(.toast, .notices [role])) :is(ol, p) { display: none; }
 }
 
-@media (width >= 66rem) {
+@media (width >= 66rem) and (height >= 36rem) {
   section {
     align-self: end;
     grid-template-columns: 1fr;
@@ -46,7 +46,7 @@ dd { margin: 0; font: 1.1rem/1 var(--font-heading); }
 }
 
 /* In a short window, the goals take the room that's between the hours. */
-@media (width >= 66rem) and (height < 44rem) {
+@media (width >= 66rem) and (36rem <= height < 44rem) {
   section:has(:global(.anthem)) { gap: 0.5rem; padding-block: 0.7rem; }
   section:has(:global(.anthem)) ol { gap: 0.1rem; }
 }

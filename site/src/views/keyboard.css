@@ -6,7 +6,7 @@
 
 .keyboard > div {
   display: flex;
-  gap: clamp(3px, 1vw, 6px);
+  gap: clamp(3px, var(--column), 6px);
   justify-content: center;
 }
 
@@ -46,7 +46,7 @@
 }
 
 .sing, .hint { color: var(--gold); }
-.hint { font: italic clamp(0.8rem, 3vw, 1rem) var(--font-heading); }
+.hint { font: italic clamp(0.8rem, 3 * var(--column), 1rem) var(--font-heading); }
 
 .sing.ready {
   background: var(--gold);
@@ -59,7 +59,7 @@
 }
 
 /* A narrow key has no room for the count beside its letter. */
-@media (width < 34rem), (width < 66rem) and (height < 34rem) {
+@media (width < 34rem), (orientation: landscape) and (width < 66rem) and (height < 44rem) {
   .echoing { padding-top: 0.55rem; line-height: 1; }
   .echoing small { top: 1px; right: 2px; }
 }

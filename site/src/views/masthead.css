@@ -11,13 +11,14 @@ dt { color: var(--gold); font: 1.15rem var(--font-heading); }
 dd { margin: 0.15rem 0 0.9rem; }
 
 /* The smallest phones need the title's room for the buttons. */
-@media (width < 23rem) {
-  h1 { font-size: 1rem; }
-  .tools { gap: 0; }
-  .tools .book { padding-inline: 0.2rem; font-size: 0.9rem; }
+@media (width < 23rem), (orientation: landscape) and (width < 44rem) {
+  h1 { flex: 1; font-size: 1rem; }
+  .tools { gap: 0; min-width: 0; }
+  .tools .icon { flex: 0 1 auto; min-width: 2rem; padding-inline: 0; }
+  .tools .book { flex: none; padding-inline: 0.2rem; font-size: 0.9rem; }
 }
 
-@media (width >= 66rem) {
+@media (width >= 66rem) and (height >= 36rem) {
   header { display: grid; justify-content: start; gap: 0.6rem; }
   h1 { font-size: 2.7rem; }
   h1 span { display: block; font-size: 1.6rem; }

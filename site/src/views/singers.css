@@ -12,6 +12,7 @@
   --leaf: #f4ead5;
   --letter: #251a26;
   display: grid;
+  grid-template-columns: minmax(0, 1fr);
   align-content: start;
   justify-items: center;
   gap: 3px;
@@ -58,3 +59,9 @@
 }
 
 [aria-pressed="true"] .name { text-decoration: underline 2px var(--gold); text-underline-offset: 5px; }
+
+/* Beside the keys, a small phone has little width for the singers' names. */
+@media (orientation: landscape) and (width < 44rem) {
+  .name { letter-spacing: 0.03em; }
+  .meter { font-size: 0.7rem; }
+}
