@@ -12,21 +12,14 @@ while the letters that you left behind echo in the dome. All of the sound is syn
 
 It's written in Stet, whose pages are experimental. It has only been tried in Chromium.
 
-## Questions for the owner
-
-- **Should an anthem that was begun in a link be able to set a record?** It can't while any of the
-  link's turns are in it, since a record is a finish that you sang, and a link doesn't say who sang
-  it. That also goes for your own attempt, carried from another device.
-- **Should a link's words count as Found?** They don't, since a link doesn't say who found them or
-  which were hints. So Found starts again from 0, even in your own song, and Best stays.
-
 ## Playing
 
 Type a word and press Enter, or pick a singer, a letter and Sing. The arrow keys move between the
 singers, Backspace and Escape take letters back, and ? gives a hint. Beside the choir, the song is
 written out as it grows. You can replay it from the start or from any turn, download its first ten
-minutes as a WAV file, or copy a link that plays it. Your songs, scores and records stay in the
-browser. One free song is kept, so a new song asks before it replaces one, even one that has ended.
+minutes as a WAV file, or copy a link that plays it. One download is recorded at a time, so Download
+does nothing until the last is ready. Your songs, scores and records stay in the browser. One free
+song is kept, so a new song asks before it replaces one, even one that has ended.
 
 Letters run on from the Bass, or from a singer that you pick, to the Soprano, even over a full
 draft. The letter after the Soprano's, or after a hint, starts a new word at the Bass.
@@ -35,15 +28,15 @@ If Tab has taken the focus to a button since you last typed a letter, Enter pres
 Otherwise it sings the word that you've started, whichever button was last clicked. A click that
 takes the focus away from a button undoes the Tab, unless it's in a dialog.
 
-In any window that's at least 568 by 320, or at least 320 by 568, the echoes, singers, advice, goals,
-result, keys, top buttons and a link's buttons are all in view together. No text is under 10 pixels,
-and no key is under 24 by 32. Smaller windows may scroll. A short, wide window has the choir beside
-the keys, and the written song below them.
+In any window that's at least 568 by 320, or at least 320 by 568, the echoes, singers, advice,
+goals, result, keys, top buttons and a link's buttons are all in view together. No text is under 10
+pixels, and no key is under 24 by 32. Smaller windows may scroll. A short, wide window has the choir
+beside the keys, and the written song below them.
 
 Notices and toasts are clear of the keys, and in a small window they're at the top. There's sure to
-be room for them only in the eight sizes that test/reaching.py lists. A small window shows
-just the newest two toasts, or one along with a notice, and on an upright phone a toast takes the
-place of the hour's banner.
+be room for them only in the eight sizes that test/reaching.py lists. A small window shows just the
+newest two toasts, or one along with a notice, and on an upright phone a toast takes the place of
+the hour's banner.
 
 ## The rules
 
@@ -67,8 +60,8 @@ The brief left these open, and the owner has accepted them:
   doesn't move the night on. The score counts the different words that you found without a hint.
 
 The advice warns that a word would be the last if only held chords and the ending could follow it,
-and hints take such a word to end the song too. If the choir must hold but can then go on, the advice
-says so, with no warning. Either word is accepted.
+and hints take such a word to end the song too. If the choir must hold but can then go on, the
+advice says so, with no warning. Either word is accepted.
 
 ## Anthems
 
@@ -77,9 +70,10 @@ which is the fewest turns that it can take. The rules and the music are those of
 the goals, Turns and Par take the place of Found and Best.
 
 - **Each keeps its own attempt and record,** and nothing done in one song changes another. A reload
-  returns to the song that the tab was showing, and Back to the one that you left there. A new tab
-  opens the one that you last chose in any tab, from the book or by a link's Sing on from here or Try
-  this anthem. Neither a reload nor Back is a choice.
+  returns to the song that the tab was showing, and Back to the one that you left there, if the
+  browser has kept that page or has the Navigation API. A new tab opens the one that you last chose
+  in any tab, from the book or by a link's Sing on from here or Try this anthem. Neither a reload
+  nor Back is a choice.
 - **A goal counts only when it's next.** The third finishes the anthem, even if it ends the song,
   and you may sing on. A held chord is a turn.
 - **The record** is the fewest turns of any finish that you sang without hints, and never gets
@@ -98,7 +92,7 @@ the goals, Turns and Par take the place of Found and Best.
 The written song stars the goals, and they and Turns follow a replay. A click on Take back leaves the
 focus where it was, so that an Enter too many can't undo a word. On a small phone, a notice or a
 toast hides the night's progress and shrinks the singers, so that the goals stay in view. In a short
-window, the result takes the place of the hour's banner.
+window that has the keys under the choir, the result takes the place of the hour's banner.
 
 ## Singing on from a link
 
@@ -109,7 +103,8 @@ from its opening word, and a reload returns to it.
 - **It goes on from exactly the word, breaths, echoes and hour at which the link stops,** however
   much of it you've listened to.
 - **A song of yours that has a turn in it is replaced only after you've said yes,** to a question
-  that names it, and no other song is touched. Declining changes nothing.
+  that names it, and no other song is touched. Declining changes nothing. A saved song that can't be
+  read is replaced without a question.
 - **The link's words don't count as found,** so they never raise Best. New words that you add do.
 - **The link's turns set no record.** The attempt shows its result as usual, but can set a record
   only once Take back or Start again has returned it to the opening.

@@ -1,5 +1,8 @@
 # Reviews
 
+Every bug below has since been fixed, and the owner has settled the other points, except that a long
+download shows no progress. README.md says what holds today.
+
 ## 2027-01-09, at eb10fee
 
 I played the built site in Chromium. About 1,000 random steps (words, hints, Take back, new songs,
