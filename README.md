@@ -170,8 +170,10 @@ short of the screen, the browser's storage and the speakers, as the last list he
 **Saving**
 
 - An accepted word saves the song with just that one turn more, and a refused word saves nothing.
-  A song is otherwise saved only by a hint, Take back, New song, Start again or Sing on from here.
-  The page's only other saves are of Best, Mute and which song is open.
+  A song is otherwise changed only by a hint, Take back, New song, Start again or Sing on from here.
+  The page's only other saves are of Best, Mute and which song is open. Of what the tab has,
+  saving an anthem changes neither the free song nor Best, saving the free song changes no anthem,
+  and saving Best only raises it.
 - New song, Start again and Sing on from here replace a song that has a turn in it only after you've
   said yes to a question about a song with just those turns.
 - When a tab takes in what's stored, a song that another tab has saved since is the one that it

@@ -84,6 +84,8 @@ pub fn catch_up() -> Bool {
   (shown, free) = (copy @song, copy @saved)
   saves.catch_up()
   is_same = @song == shown
+
+  // In the free song, even another tab's hint clears the draft.
   if not is_same or (place.anthem is none and @saved != free) { clear_draft() }
   is_same
 }
@@ -207,6 +209,15 @@ fn save_linked(linked: Song, is_hinted: Bool) {
 }
 
 fn save(song: Song, hinted: [Text], is_from_link: Bool = false) {
+  claim before saves.keep(changed) {
+    changed.best == saves.own.best
+      and if place.anthem is none {
+        changed.book == saves.own.book
+      } else {
+        changed.free == saves.own.free
+      }
+  }
+
   var changed = copy saves.own
   match place.anthem {
     none => changed.free = SavedGame { words: song.text(), hinted }
@@ -217,6 +228,12 @@ fn save(song: Song, hinted: [Text], is_from_link: Bool = false) {
 }
 
 fn keep_best() {
+  claim before saves.keep(changed) {
+    changed.best > saves.own.best
+      and changed.free == saves.own.free
+      and changed.book == saves.own.book
+  }
+
   if place.anthem is none and @score > saves.own.best {
     saves.keep(Shelf { ..saves.own, best: @score })
   }

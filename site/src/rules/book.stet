@@ -125,6 +125,8 @@ spec fn is_as_good(record: Int?, other: Int?) -> Bool {
 
 // A record outlasts the attempt that set it, so it's no part of one.
 fn Page.has_attempt_of(self, other: Page) -> Bool {
+  claim result == (Page { ..self, record: none } == Page { ..other, record: none })
+
   @words == other.words and @hinted == other.hinted and @is_borrowed == other.is_borrowed
 }
 

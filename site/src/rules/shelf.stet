@@ -13,7 +13,10 @@ pub data Shelf { free: SavedGame?, book: Book, best: Int }
 pub fn Shelf.caught_up(self, known: Shelf, stored: Shelf) -> Shelf {
   // A free song that another tab has saved always wins, and nothing else costs this tab a turn.
   claim if stored.free is not none and stored.free != known.free { result.free == stored.free }
-  claim if stored.free == known.free { result.free == @free }
+  claim if stored.free == known.free or (stored.free is none and @free != known.free) {
+    result.free == @free
+  }
+
   claim if @free == known.free { result.free == stored.free }
 
   // Neither a saved Best nor an unsaved one gets worse.
