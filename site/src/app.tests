@@ -1,9 +1,9 @@
 import test_tabs { BrowserTab, css, open_tab, role, wait }
-import ./music/speaker { Speaker }
 import ./helpers {
-  FakeSpeaker, dark_keys, heard_words, open_anthem, open_game, shown_advice, shown_breaths,
-  shown_echoes, shown_word, enter_words, type_letters,
+  FakeSpeaker, dark_keys, enter_words, expect_in_window, heard_words, not_saved, open_anthem,
+  open_game, shown_advice, shown_breaths, shown_echoes, shown_word, type_letters,
 }
+import ./music/speaker { Speaker }
 
 with test_tabs, Speaker = FakeSpeaker {}
 
@@ -481,16 +481,13 @@ test "a phone shows all of the game at once, even when it can't be saved" {
   for key in ["B", "I", "N", "S", "Sing", "B", "A", "S", "S", "Sing"] { tab.click(key) }
   wait(2s)
   expect shown_echoes(tab) == "G2 I3 N3" and shown_breaths(tab) == [2, 3, 3, 2]
-  expect tab.is_visible("Your changes couldn't be saved on this device.")
+  expect tab.is_visible(not_saved)
 
   // A click scrolls to its button if it has to, which would take the title out of the window.
   notice = tab.bounding_box(role(:alert))
   for part in ["h1", ".echo text", ".singer", ".advice", ".key"] {
-    for box in tab.bounding_boxes(css(part)) {
-      expect box.x >= 0.0 and box.x + box.width <= F64(width)
-      expect box.y >= 0.0 and box.y + box.height <= F64(height)
-      expect not notice.overlaps(box)
-    }
+    expect_in_window(tab, part, width, height)
+    expect not tab.bounding_boxes(css(part)).any(box => notice.overlaps(box))
   }
 }
 
@@ -504,11 +501,6 @@ test "a phone shows an anthem's goals, Turns, Par and Take back along with all o
   for part in [
     ".goal", ".anthem dt", ".anthem dd", ".take-back", ".echo text", ".singer", ".advice", ".key",
   ] {
-    boxes = tab.bounding_boxes(css(part))
-    expect not boxes.is_empty()
-    for box in boxes {
-      expect box.x >= 0.0 and box.width > 0.0 and box.x + box.width <= F64(width)
-      expect box.y >= 0.0 and box.y + box.height <= F64(height)
-    }
+    expect_in_window(tab, part, width, height)
   }
 }

@@ -1,11 +1,14 @@
 import test_tabs { BrowserTab, css, open_tab, wait }
 import ./helpers {
-  FakeSpeaker, dark_keys, found_and_best, heard_words, open_anthem, open_game, pick_anthem,
-  pick_free_song, shown_records, shown_result, shown_breaths, shown_echoes, shown_hour, shown_word,
-  enter_words, type_letters,
+  FakeSpeaker, dark_keys, enter_words, found_and_best, go_to, heard_words, open_anthem, open_game,
+  pick_anthem, script_records, script_words, set_aside, shown_breaths, shown_echoes, shown_hour,
+  shown_records, shown_result, shown_word, start_again, sung_so_far, type_letters, written_song,
 }
 import ./music/speaker { Speaker }
 import ./rules/song { dead_end, model_breath, model_echo, whole_night }
+import ./stored {
+  Stored, best_score_key, free_song_key, store_attempts, store_free_song, unread_key,
+}
 
 with test_tabs, Speaker = FakeSpeaker {}
 
@@ -79,7 +82,7 @@ test "the first word of a new song doesn't replace the best score" {
 
 test "a best score that couldn't be saved with its song outlasts that song" {
   tab = open_tab("/")
-  tab.store(:local, "dome.game", `{"words":"SING-SONG-LONE-LORE"}`)
+  store_free_song(tab, "SING-SONG-LONE-LORE")
   expect found_and_best(tab) == ["3", "3"]
   perform(tab, :new_song)
   expect found_and_best(tab) == ["0", "3"]
@@ -87,9 +90,9 @@ test "a best score that couldn't be saved with its song outlasts that song" {
 
 test "a tab that slept through a better song doesn't replace its best score" {
   tab = open_game()
-  tab.store(:local, "dome.best", "9", is_heard: false)
+  tab.store(:local, best_score_key, "9", is_heard: false)
   enter_words(tab, "SONG")
-  expect tab.stored(:local, "dome.best") == "9"
+  expect tab.stored(:local, best_score_key) == "9"
 }
 
 test "a song that has ended is replaced only once the player agrees" {
@@ -108,7 +111,7 @@ test "typing on after the last word doesn't throw the finished song away" {
   tab = open_game()
   tab.focus("New song")
   enter_words(tab, "RING-KING-WING-WINE-WIRE")
-  expect tab.texts(css(".bar .word")) == ["SING", "RING", "KING", "WING"]
+  expect written_song(tab) == "SING-RING-KING-WING"
 }
 
 test "keys that are pressed in a dialog don't reach the choir" {
@@ -130,22 +133,20 @@ test "two tabs play the same song, and a turn in one clears the other's half-typ
 
 test "a saved song that breaks the rules is set aside" {
   tab = open_tab("/")
-  tab.store(:local, "dome.game", each(`{"words":"SING-SONG-SING"}`, "nonsense"))
+  store_free_song(tab, "SING-SONG-SING")
+  if each(false, true) { tab.store(:local, free_song_key, "nonsense") }
   tab.reload()
   enter_words(tab, "RING")
   expect shown_breaths(tab) == [3, 2, 2, 2]
 }
 
-const set_aside = "Your saved song couldn't be read, so here is a new one."
-
 test "a song with a word that's no longer listed isn't lost in silence" {
-  text = `{"words":"SING-SONG-LONX-LONE","hinted":["RING"]}`
   tab = open_tab("/")
-  tab.store(:local, "dome.game", text)
+  text = store_free_song(tab, "SING-SONG-LONX-LONE", hinted: ["RING"])
   tab.reload()
   expect tab.is_visible(set_aside)
   enter_words(tab, "RING")
-  expect tab.stored(:local, "dome.game.unread") == text and found_and_best(tab) == ["1", "1"]
+  expect tab.stored(:local, unread_key) == text and found_and_best(tab) == ["1", "1"]
 }
 
 // Some of these edits leave a fair song. The rest break its form, or one of the rules.
@@ -154,16 +155,15 @@ test "any saved song is shown whole, or else the player is told and a copy is ke
   var sung = concat(["SING-LINE-LONE"])
   sung[each(0..sung.size)] = each('A', 'S')
   spelled = sung.utf8_lossy()
-  text = "\{\"words\":\"{spelled}\",\"hinted\":[]}"
   tab = open_tab("/")
-  tab.store(:local, "dome.game", text)
+  text = store_free_song(tab, spelled, hinted: [])
   tab.reload()
-  is_whole = tab.texts(css(".bar .word")).join("-") == spelled
+  is_whole = written_song(tab) == spelled
   expect tab.is_visible(set_aside) == not is_whole
 
   // A hint saves the game.
   tab.press("?")
-  expect is_whole or tab.stored(:local, "dome.game.unread") == text
+  expect is_whole or tab.stored(:local, unread_key) == text
 }
 
 test "the game can be played when the browser's storage is full" {
@@ -211,9 +211,9 @@ test "no hint counts as found, however many are taken" {
 test "a new song forgets the last one's hints" {
   tab = open_game()
   tab.click("Hint")
-  expect (tab.stored(:local, "dome.game") else "").contains(shown_word(tab))
+  expect (tab.stored(:local, free_song_key) else "").contains(shown_word(tab))
   tab.click("New song")
-  expect (tab.stored(:local, "dome.game") else "").contains(`"hinted":[]`)
+  expect (tab.stored(:local, free_song_key) else "").contains(`"hinted":[]`)
 }
 
 // What the rules say of a song, from its words alone. It shares only the word list with the page.
@@ -260,7 +260,7 @@ test "whatever is typed, the page takes just the turns that a plain model allows
   set_time_limit(5m)
   start = if is_blocked { dead_end } else { "SING" }
   tab = open_tab("/")
-  tab.store(:local, "dome.game", "\{\"words\":\"{start}\"}")
+  store_free_song(tab, start)
   tab.press("escape")
   var model = Model(start.split('-').list().map(word => "{word}"))
   for attempt in attempts {
@@ -282,7 +282,7 @@ test "whatever is typed, the page takes just the turns that a plain model allows
     if moves.has(offered) { model = Model(model.sung + [offered]) }
     expect shown_word(tab) == model.word() and shown_breaths(tab) == model.breaths
     expect shown_echoes(tab) == model.echo_list()
-    expect tab.texts(css(".bar .word")) == model.sung
+    expect written_song(tab) == model.sung.join("-")
     expect found_and_best(tab)[0] == "{Set.of(model.sung).size - 1}"
   }
 }
@@ -330,12 +330,12 @@ test "whatever record is stored, and whether or not the page knows, nothing lowe
   set_time_limit(5m)
   stored_best = each(0, 2, 3, 9)
   tab = open_tab("/")
-  tab.store(:local, "dome.game", `{"words":"SING-SONG-LONE-LORE"}`)
+  store_free_song(tab, "SING-SONG-LONE-LORE")
   tab.press("escape")
-  tab.store(:local, "dome.best", "{stored_best}", is_heard: each(true, false))
+  tab.store(:local, best_score_key, "{stored_best}", is_heard: each(true, false))
   deed = Deed.all[each(0..Deed.all.size)]
   perform(tab, deed)
-  expect tab.stored(:local, "dome.best")
+  expect tab.stored(:local, best_score_key)
     == "{max(stored_best, if deed is :own_word { 4 } else { 3 })}"
 }
 
@@ -348,15 +348,11 @@ test "with storage full, the best score lasts as long as the page does" {
   expect found_and_best(tab) == ["1", "3"]
 }
 
-// Stores an attempt at the first anthem, as another tab would while this one is frozen.
-fn store_unheard(tab: BrowserTab, page: Str) {
-  tab.store(:local, "dome.anthems", `{"pages":{"ship":` + page + "}}", is_heard: false)
-}
-
 test "a tab that slept through a hint doesn't set a record with that attempt" {
   tab = open_anthem(1)
   enter_words(tab, "SAIL-SAFE-WAVE-CAME")
-  store_unheard(tab, `{"words":"SHIP-SAIL-SAFE-WAVE-CAME","hinted":["HOME"]}`)
+  marked = Stored { words: "SHIP-SAIL-SAFE-WAVE-CAME", hinted: ["HOME"] }
+  store_attempts(tab, [marked], is_heard: false)
   if each(true, false) {
     tab.click("Take back")
     enter_words(tab, "CAME")
@@ -369,7 +365,7 @@ test "a tab that slept through a hint doesn't set a record with that attempt" {
 
 test "a tab that slept through some turns shows them, and doesn't overwrite them" {
   tab = open_anthem(1)
-  store_unheard(tab, `{"words":"SHIP-SAIL-SAFE","record":5}`)
+  store_attempts(tab, [Stored { words: "SHIP-SAIL-SAFE", record: 5 }], is_heard: false)
   type_letters(tab, "SKIP")
   button = each("Sing", "Hint", "Take back", "Start again")
   tab.click(button)
@@ -382,13 +378,13 @@ test "a tab that slept through some turns shows them, and doesn't overwrite them
 
 test "nor does a tab that slept through the free song's turns" {
   tab = open_game()
-  tab.store(:local, "dome.game", `{"words":"SING-SONG-LONE"}`, is_heard: false)
+  text = store_free_song(tab, "SING-SONG-LONE", is_heard: false)
   type_letters(tab, "RING")
   button = each("Sing", "Hint", "New song")
   tab.click(button)
   if button == "New song" { tab.click("Keep singing") }
   expect shown_word(tab) == "LONE"
-  expect tab.stored(:local, "dome.game") == `{"words":"SING-SONG-LONE"}`
+  expect tab.stored(:local, free_song_key) == text
 }
 
 test "a tab that slept through another anthem leaves that one as it is" {
@@ -397,18 +393,12 @@ test "a tab that slept through another anthem leaves that one as it is" {
   button = each("Sing", "Hint", "Take back", "Start anew")
   type_letters(tab, "LONG")
   if button == "Start anew" { tab.click("Start again") }
-  store_unheard(tab, `{"words":"SHIP-SAIL","record":5},"sing":{"words":"SING-SONG"}`)
+  attempts = [Stored { words: "SHIP-SAIL", record: 5 }, Stored { words: "SING-SONG" }]
+  store_attempts(tab, attempts, is_heard: false)
   tab.click(button)
   pick_anthem(tab, 1)
   expect shown_word(tab) == "SAIL" and shown_records(tab) == "1:5"
 }
-
-// What's sung in the free song, and in the first two anthems, where it makes par.
-const scripts: List<Text> = [
-  "SING-WING-WITH-BOTH-BOAR-YOUR-SOUL",
-  "SHIP-SAIL-SAFE-WAVE-CAME-HOME",
-  "SING-WING-WITH-BOTH-BOAR-YOUR-SOUL",
-]
 
 data Link { place: u8, turns: u8, is_hinted: Bool }
 type Move = open(u8) | sing_one | sing_all | hint | take_back | start_again | reload | take_up(Link)
@@ -432,12 +422,12 @@ test "whatever two tabs do, each song changes only by what's done in it" (
     who = if is_second { 1 } else { 0 }
     if move is :take_up(link) { places[who] = link.place % 3 }
     (tab, at) = (tabs[who], places[who])
-    script = scripts[at].split('-').list()
+    script = script_words(at)
     edit progress = songs[at]
     match move {
       :open(pick) => {
         places[who] = pick % 3
-        if places[who] == 0 { pick_free_song(tab) } else { pick_anthem(tab, places[who]) }
+        go_to(tab, places[who])
       }
       :sing_one | :sing_all => while progress.turns < script.size - 1 {
         progress.turns += 1
@@ -470,7 +460,7 @@ test "whatever two tabs do, each song changes only by what's done in it" (
         turns = link.turns % script.size
         mark = if link.is_hinted { "hints=1&" } else { "" }
         anthem = if at == 0 { "" } else { "anthem={at}&{mark}" }
-        tab.visit("/?{anthem}song={script[..=turns].join("-")}")
+        tab.visit("/?{anthem}song={sung_so_far(at, turns)}")
         tab.click("Sing on from here")
         if progress.turns > 0 { tab.click("Replace it") }
         progress = Progress { ..progress, turns, linked_turns: turns, is_hinted: link.is_hinted }
@@ -478,11 +468,10 @@ test "whatever two tabs do, each song changes only by what's done in it" (
     }
 
     for watcher, place in places {
-      sung = scripts[place].split('-').list()
       now = songs[place]
-      expect tabs[watcher].texts(css(".bar .word")).join("-") == sung[..=now.turns].join("-")
+      expect written_song(tabs[watcher]) == sung_so_far(place, now.turns)
       expect shown_result(tabs[watcher])
-        == if place == 0 or now.turns < sung.size - 1 {
+        == if place == 0 or now.turns < script_words(place).size - 1 {
           ""
         } else {
           "Finished in {now.turns} turns, at par.{if now.is_hinted { " With hints." } else { "" }}"
@@ -490,6 +479,6 @@ test "whatever two tabs do, each song changes only by what's done in it" (
     }
   }
 
-  records = [(1, "1:5"), (2, "2:6")].filter(((at, _)) => songs[at].has_record).map(it => it.1)
-  for tab in tabs { expect shown_records(tab) == records.join(" ") }
+  records = script_records(songs.map(progress => progress.has_record))
+  for tab in tabs { expect shown_records(tab) == records }
 }

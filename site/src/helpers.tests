@@ -24,6 +24,9 @@ pub fn shown_breaths(tab: BrowserTab) -> List<Int> {
   ["bass", "tenor", "alto", "soprano"].map(voice => tab.count(css(".singer.{voice} .full")))
 }
 
+pub const not_saved = "Your changes couldn't be saved on this device."
+pub const set_aside = "Your saved song couldn't be read, so here is a new one."
+
 pub fn shown_advice(tab: BrowserTab) -> Text { tab.texts(css(".advice")).join("") }
 
 // Each dark key's letter and count, in alphabetical order, as in "G3 I2".
@@ -75,6 +78,11 @@ pub fn pick_free_song(tab: BrowserTab) {
   tab.click("Free song")
 }
 
+// The songs are numbered as the anthems are, and 0 is the free song.
+pub fn go_to(tab: BrowserTab, place: Int) {
+  if place == 0 { pick_free_song(tab) } else { pick_anthem(tab, place) }
+}
+
 pub fn open_anthem(number: Int) -> BrowserTab {
   tab = open_tab("/")
   pick_anthem(tab, number)
@@ -111,4 +119,31 @@ pub fn copied_query(tab: BrowserTab) -> Text {
   tab.click("Copy a link to the song")
   (_, query) = (tab.copied() else "").cut('?')
   query else ""
+}
+
+// What the models of two tabs sing in the free song and the first two anthems, which they finish
+// at par. The free song begins as the second anthem does, so that a mix-up wouldn't be refused.
+const scripts: List<Text> = [
+  "SING-WING-WITH-BOTH-BOAR-YOUR-SOUL-SLUM",
+  "SHIP-SAIL-SAFE-WAVE-CAME-HOME",
+  "SING-WING-WITH-BOTH-BOAR-YOUR-SOUL",
+]
+
+pub fn script_words(place: Int) -> List<Text> { scripts[place].split('-').list().map(it => "{it}") }
+
+pub fn sung_so_far(place: Int, turns: Int) -> Text { script_words(place)[..=turns].join("-") }
+
+// What `shown_records` gives, if these are the places whose scripts have set a record.
+pub fn script_records(has_record: [Bool]) -> Text {
+  [(1, "1:5"), (2, "2:6")].filter(((at, _)) => has_record[at]).map(it => it.1).join(" ")
+}
+
+// Expects there to be such a part, and each of them to be wholly in a window of this size.
+pub fn expect_in_window(tab: BrowserTab, part: Str, width: Int, height: Int) {
+  boxes = tab.bounding_boxes(css(part))
+  expect not boxes.is_empty()
+  for box in boxes {
+    expect box.x >= 0.0 and box.width > 0.0 and box.x + box.width <= F64(width)
+    expect box.y >= 0.0 and box.y + box.height <= F64(height)
+  }
 }

@@ -1,7 +1,7 @@
 import test_tabs { css, wait }
 import ./helpers {
   FakeSpeaker, enter_words, heard_words, open_game, shown_breaths, shown_echoes, shown_word,
-  type_letters,
+  type_letters, written_song,
 }
 import ./rules/song { song_of }
 
@@ -74,7 +74,7 @@ test "a new song stops a replay, in this tab or another" {
 test "the sheet lists each word, dims the held letters, and draws each voice's pitch" {
   tab = open_game()
   enter_words(tab, "LINE-LONE")
-  expect tab.texts(css(".bar .word")) == ["SING", "LINE", "LONE"]
+  expect written_song(tab) == "SING-LINE-LONE"
   expect tab.texts(css(".bar .held")).join("") == "INLNE"
 
   // In LINE the bass falls from D3 to A2, and the tenor stays on A3.

@@ -1,13 +1,14 @@
 import test_tabs { BrowserTab, open_tab }
 import ./helpers {
-  FakeSpeaker, enter_words, found_and_best, open_anthem, open_game, pick_anthem, pick_free_song,
-  shown_records, shown_result, shown_word, written_song,
+  FakeSpeaker, enter_words, found_and_best, go_to, not_saved, open_anthem, open_game, pick_anthem,
+  script_records, script_words, shown_records, shown_result, shown_word, sung_so_far, written_song,
 }
 import ./music/speaker { Speaker }
+import ./stored {
+  Stored, best_score_key, anthems_key, free_song_key, store_attempts, store_free_song,
+}
 
 with test_tabs, Speaker = FakeSpeaker {}
-
-const not_saved = "Your changes couldn't be saved on this device."
 
 // Sings these words while the storage is full, and then frees it.
 fn sing_unsaved(tab: BrowserTab, words: Str) {
@@ -57,12 +58,10 @@ test "a tab with unsaved turns that slept through a save shows that, and sings n
   enter_words(tab, "LINE")
   sing_unsaved(tab, "LONE")
   (key, text) = if is_anthem {
-    ("dome.anthems", `{"pages":{"sing":{"words":"SING-LINE-LANE"}}}`)
+    (anthems_key, store_attempts(tab, [Stored { words: "SING-LINE-LANE" }], is_heard: false))
   } else {
-    ("dome.game", `{"words":"SING-LINE-LANE"}`)
+    (free_song_key, store_free_song(tab, "SING-LINE-LANE", is_heard: false))
   }
-
-  tab.store(:local, key, text, is_heard: false)
 
   // This could follow either LONE or LANE.
   enter_words(tab, "LORE")
@@ -73,17 +72,16 @@ test "a tab with unsaved turns that slept through a save shows that, and sings n
 test "a best score that couldn't be saved doesn't replace a better one" {
   tab = open_game()
   sing_unsaved(tab, "SONG")
-  tab.store(:local, "dome.best", "9", is_heard: each(true, false))
+  tab.store(:local, best_score_key, "9", is_heard: each(true, false))
   enter_words(tab, "LONE")
-  expect tab.stored(:local, "dome.best") == "9" and found_and_best(tab) == ["2", "9"]
+  expect tab.stored(:local, best_score_key) == "9" and found_and_best(tab) == ["2", "9"]
 }
 
 test "an unsaved record outlasts its attempt, unless another tab has saved a better one" {
   tab = open_anthem(2)
   sing_unsaved(tab, "SONG-SOUL-MAUL-MATH-WITH-WIRE-YORE-YOUR-SOUL")
   (theirs, best) = each((12, "2:9"), (6, "2:6"))
-  page = `{"words":"SING-RING","record":` + "{theirs}}"
-  tab.store(:local, "dome.anthems", `{"pages":{"sing":` + page + "}}")
+  store_attempts(tab, [Stored { words: "SING-RING", record: theirs }])
   expect written_song(tab) == "SING-RING" and shown_records(tab) == best
   enter_words(tab, "RANG")
   expect shown_records(open_tab("/")) == best
@@ -104,7 +102,7 @@ test "the next save that works has every song's unsaved turns, even once the sto
 
   tab.set_storage_full(false)
   if each(true, false) {
-    for key in ["dome.game", "dome.anthems"] { tab.store(:local, key, none) }
+    for key in [free_song_key, anthems_key] { tab.store(:local, key, none) }
   }
 
   pick_anthem(tab, 1)
@@ -115,21 +113,6 @@ test "the next save that works has every song's unsaved turns, even once the sto
     go_to(other, place)
     expect written_song(other) == "SING-LINE-LONE"
   }
-}
-
-// The free song and the first two anthems. Each anthem's last word finishes it.
-const scripts: List<Text> = [
-  "SING-LINE-LONE-LORE-LARK-DARK-DUSK-DUST-MOST",
-  "SHIP-SAIL-SAFE-WAVE-CAME-HOME",
-  "SING-WING-WITH-BOTH-BOAR-YOUR-SOUL",
-]
-
-fn script_words(place: Int) -> List<Text> { scripts[place].split('-').list().map(it => "{it}") }
-
-fn sung_so_far(place: Int, turns: Int) -> Text { script_words(place)[..=turns].join("-") }
-
-fn go_to(tab: BrowserTab, place: Int) {
-  if place == 0 { pick_free_song(tab) } else { pick_anthem(tab, place) }
 }
 
 type Deed = sing | sing_elsewhere(u8) | take_back | reload
@@ -146,9 +129,7 @@ test "whichever saves fail, each song is as it was last saved, or has this tab's
   first = open_tab("/")
   first.click("Mute")
   var saved = Held {}, shown = [Held {}, Held {}], places = [Int(start % 3); 2]
-  (ship, sing) = (sung_so_far(1, saved.turns[1]), sung_so_far(2, saved.turns[2]))
-  book = `{"pages":{"ship":{"words":"` + ship + `"},"sing":{"words":"` + sing + `"}}}`
-  first.store(:local, "dome.anthems", book)
+  store_attempts(first, [1, 2].map(at => Stored { words: sung_so_far(at, saved.turns[at]) }))
   go_to(first, places[0])
   tabs = [first, open_tab("/")]
   for move in moves {
@@ -196,12 +177,11 @@ test "whichever saves fail, each song is as it was last saved, or has this tab's
   }
 
   for (tab, held) in [(tabs[0], shown[0]), (tabs[1], shown[1]), (open_tab("/"), saved)] {
-    records = [(1, "1:5"), (2, "2:6")].filter(((at, _)) => held.records[at]).map(it => it.1)
-    expect shown_records(tab) == records.join(" ")
+    expect shown_records(tab) == script_records(held.records)
   }
 
-  expect (first.stored(:local, "dome.best") else "0") == "{saved.best}"
-  for place, key in ["dome.game", "dome.anthems", "dome.anthems"] {
+  expect (first.stored(:local, best_score_key) else "0") == "{saved.best}"
+  for place, key in [free_song_key, anthems_key, anthems_key] {
     text = first.stored(:local, key) else `"SING"`
     expect text.contains("\"{sung_so_far(place, saved.turns[place])}\"")
   }

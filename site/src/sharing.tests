@@ -5,6 +5,7 @@ import ./helpers {
 }
 import ./music/speaker { Speaker }
 import ./rules/anthem { second_in_nine }
+import ./stored { anthems_key }
 
 with test_tabs, Speaker = FakeSpeaker {}
 
@@ -73,14 +74,14 @@ test "listening changes no attempt or record, and Try this anthem resumes the vi
   own = open_anthem(1)
   enter_words(own, "SKIP")
   if each(true, false) { pick_free_song(own) }
-  before = own.stored(:local, "dome.anthems")
+  before = own.stored(:local, anthems_key)
   tab = open_tab("/?anthem=1&song=SHIP-SAIL-SAFE-WAVE-CAME-HOME")
   expect not tab.is_visible("Start again")
   tab.press("?")
   tab.click("Listen")
   wait(20s)
   tab.click("Try this anthem")
-  expect shown_word(tab) == "SKIP" and tab.stored(:local, "dome.anthems") == before
+  expect shown_word(tab) == "SKIP" and tab.stored(:local, anthems_key) == before
 }
 
 test "a free song's link is no anthem, whatever it sings and wherever the visitor was" {

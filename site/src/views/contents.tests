@@ -1,9 +1,11 @@
 import test_tabs { css, open_tab }
 import ../helpers {
-  FakeSpeaker, enter_words, found_and_best, heard_words, open_anthem, open_game, pick_anthem,
-  pick_free_song, shown_breaths, shown_goals, shown_records, shown_word, type_letters,
+  FakeSpeaker, enter_words, found_and_best, go_to, heard_words, not_saved, open_anthem, open_game,
+  pick_anthem, pick_free_song, set_aside, shown_breaths, shown_goals, shown_records, shown_word,
+  start_again, type_letters,
 }
 import ../music/speaker { Speaker }
+import ../stored { Stored, best_score_key, store_attempts }
 
 with test_tabs, Speaker = FakeSpeaker {}
 
@@ -43,9 +45,8 @@ test "each song keeps its own place, and moving among them loses only a draft" {
 test "an anthem never changes Found or Best" {
   tab = open_anthem(2)
   enter_words(tab, "SONG-LONE-LORE")
-  tab.click("Start again")
-  tab.click("Start anew")
-  expect shown_word(tab) == "SING" and tab.stored(:local, "dome.best") is none
+  start_again(tab)
+  expect shown_word(tab) == "SING" and tab.stored(:local, best_score_key) is none
   pick_free_song(tab)
   expect found_and_best(tab) == ["0", "0"]
 }
@@ -93,7 +94,7 @@ test "wherever two tabs are, each reloads into its own song, and a new tab opens
     tab = tabs[who]
     match visit {
       :pick(number) => {
-        if number == 0 { pick_free_song(tab) } else { pick_anthem(tab, number) }
+        go_to(tab, number)
         chosen = number
       }
       :follow_link => {
@@ -139,20 +140,15 @@ test "with storage full, every attempt lasts as long as the page does" {
   enter_words(tab, "SONG")
   pick_anthem(tab, 1)
   expect shown_word(tab) == "HOME" and shown_records(tab) == "1:5"
-  expect tab.is_visible("Your changes couldn't be saved on this device.")
+  expect tab.is_visible(not_saved)
 }
 
 test "an attempt that can't be read starts again, and the player is told" {
   tab = open_tab("/")
-  tab.store(
-    :local,
-    "dome.anthems",
-    `{"pages":{"ship":{"words":"SHIP-SHIX","hinted":["SAIL"],"record":7}}}`,
-  )
-  notice = "Your saved song couldn't be read, so here is a new one."
-  expect not tab.is_visible(notice)
+  store_attempts(tab, [Stored { words: "SHIP-SHIX", hinted: ["SAIL"], record: 7 }])
+  expect not tab.is_visible(set_aside)
   pick_anthem(tab, 1)
-  expect tab.is_visible(notice) and shown_word(tab) == "SHIP" and shown_records(tab) == "1:7"
+  expect tab.is_visible(set_aside) and shown_word(tab) == "SHIP" and shown_records(tab) == "1:7"
   enter_words(tab, "SAIL-SAFE-WAVE-CAME-HOME")
   expect shown_records(tab) == "1:5"
 }

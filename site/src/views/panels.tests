@@ -1,12 +1,13 @@
 import test_tabs { BrowserTab, becomes_true, css, open_tab, wait }
 import ../helpers {
-  FakeSpeaker, copied_query, enter_words, found_and_best, heard_words, open_anthem, open_game,
-  pick_anthem, pick_free_song, shown_advice, shown_breaths, shown_echoes, shown_goals, shown_hour,
-  shown_records, shown_result, shown_word, start_again, written_song,
+  FakeSpeaker, copied_query, enter_words, expect_in_window, found_and_best, heard_words, not_saved,
+  open_anthem, open_game, pick_anthem, pick_free_song, shown_advice, shown_breaths, shown_echoes,
+  shown_goals, shown_hour, shown_records, shown_result, shown_word, start_again, written_song,
 }
 import ../music/speaker { Speaker }
 import ../rules/anthem { fifth_in_ten }
 import ../rules/song { dead_end }
+import ../stored { Stored, free_song_key, store_attempts, store_free_song }
 
 with test_tabs, Speaker = FakeSpeaker {}
 
@@ -123,7 +124,7 @@ test "a link can't be sung on once its song has ended" {
 
 test "a link's words aren't found, and the replaced song's score stays the best" {
   tab = open_tab("/?song=SING-LINE-LONE-LORE")
-  tab.store(:local, "dome.game", `{"words":"SING-SONG-LONG","hinted":["LARK"]}`)
+  store_free_song(tab, "SING-SONG-LONG", hinted: ["LARK"])
   tab.click(sing_on)
   tab.click("Replace it")
   expect found_and_best(tab) == ["0", "2"]
@@ -155,11 +156,7 @@ test "the attempt has the link's mark of hints, and the record stays" {
   is_hinted = each(true, false)
   mark = if is_hinted { "hints=1&" } else { "" }
   tab = open_tab("/?anthem=1&{mark}song={each("SHIP", "SHIP-SAIL")}")
-  tab.store(
-    :local,
-    "dome.anthems",
-    `{"pages":{"ship":{"words":"SHIP","hinted":["SAIL"],"record":7}}}`,
-  )
+  store_attempts(tab, [Stored { words: "SHIP", hinted: ["SAIL"], record: 7 }])
   tab.click(sing_on)
   expect shown_records(tab) == "1:7"
   tab.click("Take back")
@@ -170,8 +167,8 @@ test "the attempt has the link's mark of hints, and the record stays" {
 
 test "a tab that slept through a song's first turn still asks before it replaces it" {
   tab = open_tab(each(lone_link, loss_link))
-  tab.store(:local, "dome.game", `{"words":"SING-RING"}`, is_heard: false)
-  tab.store(:local, "dome.anthems", `{"pages":{"meet":{"words":"MEET-MIST"}}}`, is_heard: false)
+  store_free_song(tab, "SING-RING", is_heard: false)
+  store_attempts(tab, [Stored { words: "MEET-MIST" }], is_heard: false)
   tab.click(sing_on)
   expect tab.is_visible("Replace it")
 }
@@ -179,8 +176,8 @@ test "a tab that slept through a song's first turn still asks before it replaces
 test "what another tab does while the question waits isn't lost" {
   enter_words(open_anthem(5), "MIST")
   tab = take_up(loss_link)
-  book = `{"pages":{"meet":{"words":"MEET-MIST","record":10},"ship":{"words":"SHIP-SAIL"}}}`
-  tab.store(:local, "dome.anthems", book, is_heard: each(true, false))
+  attempts = [Stored { words: "MEET-MIST", record: 10 }, Stored { words: "SHIP-SAIL" }]
+  store_attempts(tab, attempts, is_heard: each(true, false))
   tab.click("Replace it")
   expect shown_word(tab) == "LOSS" and shown_records(tab) == "5:10"
   pick_anthem(tab, 1)
@@ -236,13 +233,12 @@ test "Start again and New song ask again if the song has changed" {
 test "a yes goes by what the song is now, whether or not the tab heard of the change" {
   is_link = each(true, false)
   tab = open_tab(if is_link { lone_link } else { "/" })
-  tab.store(:local, "dome.game", `{"words":"SING-RING"}`)
+  store_free_song(tab, "SING-RING")
   tab.click(if is_link { sing_on } else { "New song" })
   (sung, is_spared) = each(("SING-KING", true), ("SING-RING", false), ("TONE", false))
-  text = "\{\"words\":\"{sung}\"}"
-  tab.store(:local, "dome.game", text, is_heard: each(true, false))
+  text = store_free_song(tab, sung, is_heard: each(true, false))
   tab.click(if is_link { "Replace it" } else { "Start anew" })
-  expect (tab.stored(:local, "dome.game") == text) == is_spared
+  expect (tab.stored(:local, free_song_key) == text) == is_spared
   expect tab.is_visible(css("dialog")) == is_spared
 }
 
@@ -253,7 +249,7 @@ test "with storage full, a song that's taken up lasts as long as the page does" 
   tab.click(sing_on)
   enter_words(tab, next)
   expect "{link}-{next}".ends_with("song={written_song(tab)}")
-  expect tab.is_visible("Your changes couldn't be saved on this device.")
+  expect tab.is_visible(not_saved)
 }
 
 test "a phone shows all three of a link's buttons" {
@@ -261,10 +257,6 @@ test "a phone shows all three of a link's buttons" {
   (width, height) = each((320, 568), (390, 760), (844, 390))
   tab = open_tab(each(lone_link, loss_link))
   tab.resize(width, height)
-  boxes = tab.bounding_boxes(css(".panel button"))
-  expect boxes.size == 3
-  for box in boxes {
-    expect box.x >= 0.0 and box.width > 0.0 and box.x + box.width <= F64(width)
-    expect box.y >= 0.0 and box.y + box.height <= F64(height)
-  }
+  expect tab.bounding_boxes(css(".panel button")).size == 3
+  expect_in_window(tab, ".panel button", width, height)
 }
