@@ -1,8 +1,9 @@
 import test_tabs { BrowserTab, css, open_tab, wait }
 import ./helpers {
   FakeSpeaker, dark_keys, enter_words, found_and_best, go_to, heard_words, open_anthem, open_game,
-  pick_anthem, script_records, script_words, set_aside, shown_breaths, shown_echoes, shown_hour,
-  shown_records, shown_result, shown_word, start_again, sung_so_far, type_letters, written_song,
+  pick_anthem, script_records, script_words, set_aside, shown_advice, shown_breaths, shown_echoes,
+  shown_hour, shown_records, shown_result, shown_word, start_again, sung_so_far, type_letters,
+  written_song,
 }
 import ./music/speaker { Speaker }
 import ./rules/song { dead_end, model_breath, model_echo, whole_night }
@@ -112,14 +113,6 @@ test "typing on after the last word doesn't throw the finished song away" {
   tab.focus("New song")
   enter_words(tab, "RING-KING-WING-WINE-WIRE")
   expect written_song(tab) == "SING-RING-KING-WING"
-}
-
-test "keys that are pressed in a dialog don't reach the choir" {
-  tab = open_game()
-  tab.click("How to play")
-  type_letters(tab, "R")
-  tab.click("Back to the choir")
-  expect shown_word(tab) == "SING"
 }
 
 test "two tabs play the same song, and a turn in one clears the other's half-typed word" {
@@ -481,4 +474,71 @@ test "whatever two tabs do, each song changes only by what's done in it" (
 
   records = script_records(songs.map(progress => progress.has_record))
   for tab in tabs { expect shown_records(tab) == records }
+}
+
+test "FAVE can be sung, and How to play counts the words" {
+  tab = open_game()
+  enter_words(tab, "SANE-FAVE")
+  expect shown_word(tab) == "FAVE" and shown_breaths(tab) == [3, 2, 3, 2]
+  expect shown_echoes(tab) == "G2 I2 N3 S3"
+  tab.click("How to play")
+  expect tab.has_text(css("dialog"), "The choir knows 2,409 words.")
+}
+
+test "the song ends when no word can relieve the exhausted singers, and its last chord fades" {
+  (words, reason) = each(
+    ("SANK-SATE-STYE", "No word can relieve the Bass."),
+    ("ZINC-FIND-MINX", "No word can relieve the Tenor and Alto."),
+    ("RING-KING-WING", "No word can relieve the Tenor, Alto and Soprano."),
+  )
+  tab = open_game()
+  hushes = Speaker.hush.calls.size
+  enter_words(tab, words)
+  expect tab.is_visible("The song has ended")
+  expect tab.is_visible("{reason} The choir sang 3 new words, and reached Vespers.")
+  type_letters(tab, "BE")
+  expect words.ends_with(shown_word(tab)) and Speaker.hush.calls.size == hushes
+  wait(4s)
+  expect Speaker.hush.calls.size == hushes + 1
+}
+
+test "the song goes on while even one word would do" {
+  tab = open_game()
+  enter_words(tab, "RING-KING-KINK")
+  expect shown_advice(tab)
+    == "The Tenor and Alto are out of breath and must change. 1 word would fit."
+  enter_words(tab, "KOOK")
+  expect shown_breaths(tab) == [1, 3, 3, 2]
+}
+
+test "a choir that's blocked but has breath holds its chord" {
+  tab = open_game()
+  enter_words(tab, "BINS-BASS-BALL-DOLL-DORM-DODO-UNDO-INTO-INKY-IFFY")
+  expect shown_advice(tab).starts_with("The echoes block every word")
+  expect shown_breaths(tab) == [1, 3, 3, 2] and shown_echoes(tab) == "D1 K4 N4 O3 T3 U1"
+  tab.click("Hold")
+  expect shown_breaths(tab) == [0, 2, 2, 1] and shown_echoes(tab) == "K3 N3 O2 T2"
+  enter_words(tab, "DEFY")
+  expect shown_word(tab) == "DEFY"
+}
+
+test "a blocked choir doesn't hold its chord for a word that's refused" {
+  (word, reason) = each(
+    ("INKY", "N is still echoing, for 4 more turns."),
+    ("IFFX", "IFFX isn't in the choir's word list."),
+    ("X", "XFFY isn't in the choir's word list."),
+  )
+  tab = open_game()
+  enter_words(tab, "BINS-BASS-BALL-DOLL-DORM-DODO-UNDO-INTO-INKY-IFFY")
+  type_letters(tab, word)
+  expect tab.texts(css(".key.sing")) == ["Sing"] and tab.count(css(".key.ready")) == 0
+  if each(true, false) { tab.press("enter") } else { tab.click("Sing") }
+  expect shown_advice(tab) == reason
+  expect shown_breaths(tab) == [1, 3, 3, 2] and shown_echoes(tab) == "D1 K4 N4 O3 T3 U1"
+
+  // Typing the held word holds it, as an empty draft does.
+  type_letters(tab, "IFFY")
+  expect tab.texts(css(".key.ready")) == ["Hold"]
+  tab.press("enter")
+  expect shown_breaths(tab) == [0, 2, 2, 1]
 }

@@ -121,6 +121,16 @@ pub fn copied_query(tab: BrowserTab) -> Text {
   query else ""
 }
 
+pub const sing_on = "Sing on from here"
+pub const lone_link = "/?song=SING-SONG-LONE"
+pub const loss_link = "/?anthem=5&song=MEET-MIST-KISS-LOSS"
+
+pub fn take_up_link(link: Str) -> BrowserTab {
+  tab = open_tab(link)
+  tab.click(sing_on)
+  tab
+}
+
 // What the models of two tabs sing in the free song and the first two anthems, which they finish
 // at par. The free song begins as the second anthem does, so that a mix-up wouldn't be refused.
 const scripts: List<Text> = [

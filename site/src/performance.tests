@@ -1,4 +1,4 @@
-import test_tabs { css, wait }
+import test_tabs { css, open_tab, wait }
 import ./helpers {
   FakeSpeaker, enter_words, heard_words, open_game, shown_breaths, shown_echoes, shown_word,
   type_letters, written_song,
@@ -81,4 +81,52 @@ test "the sheet lists each word, dims the held letters, and draws each voice's p
   line = `.bar[aria-label$="LINE"] path`
   expect tab.attribute(css("{line}.bass"), "d") == "M22.5 0C22.5 9 10 7 10 16V30"
   expect tab.attribute(css("{line}.tenor"), "d") == "M40 0C40 9 40 7 40 16V30"
+}
+
+test "nothing sounds until the player begins, and then each word that's sung does" {
+  tab = open_tab("/")
+  wait(5s)
+  expect heard_words() == "" and Speaker.wake.calls.size == 0
+  tab.click("Begin singing")
+  enter_words(tab, "SONG-XXXX-LONE")
+  expect heard_words() == "SING-SONG-LONE"
+}
+
+test "typing begins the song too, and the first key isn't lost" {
+  tab = open_tab("/")
+  enter_words(tab, "RING")
+  expect heard_words() == "SING-RING"
+}
+
+// A phone may have suspended the sound, and resumes it only when it's asked to during a press.
+test "every kind of button asks for the sound once the song has begun" {
+  button = css(
+    each(
+      ".singer.alto",
+      ".keyboard > :first-child > :first-child",
+      ".key.hint",
+      ".key.sing",
+      `[aria-label="Erase"]`,
+      ".book",
+      `[aria-label="Mute"]`,
+      `[aria-label="How to play"]`,
+      `[aria-label="New song"]`,
+      `[aria-label="Replay from the start"]`,
+      `[aria-label="Copy a link to the song"]`,
+      ".bar",
+    )
+  )
+  tab = open_game()
+  wakes = Speaker.wake.calls.size
+  tab.click(button)
+  expect Speaker.wake.calls.size > wakes
+}
+
+test "the choir is quiet while the tab is hidden" {
+  tab = open_game()
+  hushes = Speaker.hush.calls.size
+  tab.hide()
+  expect Speaker.hush.calls.size == hushes + 1
+  tab.show()
+  expect heard_words() == "SING-SING"
 }

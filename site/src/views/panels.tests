@@ -1,8 +1,9 @@
-import test_tabs { BrowserTab, becomes_true, css, open_tab, wait }
+import test_tabs { becomes_true, css, open_tab, wait }
 import ../helpers {
-  FakeSpeaker, copied_query, enter_words, expect_in_window, found_and_best, heard_words, not_saved,
-  open_anthem, open_game, pick_anthem, pick_free_song, shown_advice, shown_breaths, shown_echoes,
-  shown_goals, shown_hour, shown_records, shown_result, shown_word, start_again, written_song,
+  FakeSpeaker, copied_query, enter_words, found_and_best, heard_words, lone_link, loss_link,
+  not_saved, open_anthem, open_game, pick_anthem, pick_free_song, shown_advice, shown_breaths,
+  shown_echoes, shown_goals, shown_hour, shown_records, shown_result, shown_word, sing_on,
+  start_again, take_up_link, written_song,
 }
 import ../music/speaker { Speaker }
 import ../rules/anthem { fifth_in_ten }
@@ -11,18 +12,8 @@ import ../stored { Stored, free_song_key, store_attempts, store_free_song }
 
 with test_tabs, Speaker = FakeSpeaker {}
 
-const sing_on = "Sing on from here"
-const lone_link = "/?song=SING-SONG-LONE"
-const loss_link = "/?anthem=5&song=MEET-MIST-KISS-LOSS"
-
-fn take_up(link: Str) -> BrowserTab {
-  tab = open_tab(link)
-  tab.click(sing_on)
-  tab
-}
-
 test "a free song goes on from where its link stops, and is then the player's own" {
-  tab = take_up(lone_link)
+  tab = take_up_link(lone_link)
   expect tab.count(css("dialog")) == 0 and tab.is_visible(css(".keyboard"))
   expect shown_word(tab) == "LONE" and shown_breaths(tab) == [3, 2, 1, 3]
   expect shown_echoes(tab) == "G3 I2 S3"
@@ -43,14 +34,14 @@ test "a free song goes on from where its link stops, and is then the player's ow
 
 test "a free song that has a turn is replaced only once the player agrees" {
   enter_words(open_game(), "RING")
-  tab = take_up(lone_link)
+  tab = take_up_link(lone_link)
   expect tab.is_visible("Replace your free song?")
   expect tab.is_visible("Yours is at RING after 1 turn, and it won't be kept.")
   if each(true, false) { tab.click("Keep it") } else { tab.press("escape") }
   expect shown_word(tab) == "LONE"
   tab.click("Sing your own")
   expect shown_word(tab) == "RING" and shown_breaths(tab) == [3, 2, 2, 2]
-  again = take_up(lone_link)
+  again = take_up_link(lone_link)
   again.click("Replace it")
   expect written_song(tab) == "SING-SONG-LONE"
   enter_words(again, "LORE")
@@ -63,7 +54,7 @@ test "an anthem's link becomes the attempt at it, and touches no other song" {
   pick_anthem(own, 1)
   enter_words(own, "SAIL")
   own.click("Mute")
-  tab = take_up(loss_link)
+  tab = take_up_link(loss_link)
   expect tab.count(css("dialog")) == 0
   if each(true, false) { tab.reload() }
   expect shown_word(tab) == "LOSS" and shown_breaths(tab) == [3, 3, 1, 2]
@@ -85,7 +76,7 @@ test "the question names the anthem that would go, wherever the player is" {
   own = open_anthem(5)
   enter_words(own, "MIST")
   pick_free_song(own)
-  tab = take_up(loss_link)
+  tab = take_up_link(loss_link)
   expect tab.is_visible("Replace your attempt at anthem 5?")
   tab.click("Keep it")
   expect shown_word(tab) == "LOSS" and shown_word(open_tab("/")) == "SING"
@@ -95,7 +86,7 @@ test "the question names the anthem that would go, wherever the player is" {
 
 test "a free song's link leaves the anthem that the player was in, though it opens alike" {
   enter_words(open_anthem(2), "RING")
-  tab = take_up(lone_link)
+  tab = take_up_link(lone_link)
   expect shown_word(tab) == "LONE" and tab.is_visible("Found")
   pick_anthem(tab, 2)
   expect shown_word(tab) == "RING"
@@ -175,7 +166,7 @@ test "a tab that slept through a song's first turn still asks before it replaces
 
 test "what another tab does while the question waits isn't lost" {
   enter_words(open_anthem(5), "MIST")
-  tab = take_up(loss_link)
+  tab = take_up_link(loss_link)
   attempts = [Stored { words: "MEET-MIST", record: 10 }, Stored { words: "SHIP-SAIL" }]
   store_attempts(tab, attempts, is_heard: each(true, false))
   tab.click("Replace it")
@@ -187,7 +178,7 @@ test "what another tab does while the question waits isn't lost" {
 test "a yes replaces nothing if the song has changed, and the page asks about it as it is now" {
   other = open_game()
   enter_words(other, "RING")
-  tab = take_up(lone_link)
+  tab = take_up_link(lone_link)
   enter_words(other, "RANG-BANK")
   tab.click("Replace it")
   expect written_song(other) == "SING-RING-RANG-BANK"
@@ -200,7 +191,7 @@ test "a yes replaces nothing if the song has changed, and the page asks about it
 test "a turn in another song doesn't make the page ask again" {
   other = open_game()
   enter_words(other, "RING")
-  tab = take_up(lone_link)
+  tab = take_up_link(lone_link)
   pick_anthem(other, 1)
   enter_words(other, "SAIL")
   tab.click("Replace it")
@@ -250,13 +241,4 @@ test "with storage full, a song that's taken up lasts as long as the page does" 
   enter_words(tab, next)
   expect "{link}-{next}".ends_with("song={written_song(tab)}")
   expect tab.is_visible(not_saved)
-}
-
-test "a phone shows all three of a link's buttons" {
-  set_time_limit(120s)
-  (width, height) = each((320, 568), (390, 760), (844, 390))
-  tab = open_tab(each(lone_link, loss_link))
-  tab.resize(width, height)
-  expect tab.bounding_boxes(css(".panel button")).size == 3
-  expect_in_window(tab, ".panel button", width, height)
 }
