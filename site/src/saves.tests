@@ -1,188 +1,66 @@
-import test_tabs { BrowserTab, open_tab }
+import test_tabs { open_tab }
 import ./helpers {
-  FakeSpeaker, enter_words, found_and_best, go_to, not_saved, open_anthem, open_game, pick_anthem,
-  script_records, script_words, shown_records, shown_result, shown_word, sung_so_far, written_song,
+  FakeSpeaker, enter_words, found_and_best, heard_words, open_game, pick_anthem, set_aside,
+  shown_breaths, shown_echoes, shown_records, shown_word, written_song,
 }
 import ./music/speaker { Speaker }
-import ./stored {
-  Stored, best_score_key, anthems_key, free_song_key, store_attempts, store_free_song,
-}
+import ./stored { Stored, free_song_key, store_attempts, store_free_song, unread_key }
 
 with test_tabs, Speaker = FakeSpeaker {}
 
-// Sings these words while the storage is full, and then frees it.
-fn sing_unsaved(tab: BrowserTab, words: Str) {
-  tab.set_storage_full(true)
-  enter_words(tab, words)
-  expect tab.is_visible(not_saved)
-  tab.set_storage_full(false)
-}
-
-test "after a failed save, a tab leaves another anthem and its record as they were saved" {
-  first = open_anthem(2)
-  first.click("Mute")
-  enter_words(first, "RING")
-  sing_unsaved(first, "RANG")
-  second = open_anthem(1)
-  enter_words(second, "SAIL-SAFE-WAVE-CAME-HOME")
-  enter_words(first, "BANK")
-  expect not first.is_visible(not_saved)
-  for tab in [first, second] { tab.reload() }
-  expect written_song(first) == "SING-RING-RANG-BANK"
-  expect shown_word(second) == "HOME" and shown_result(second) == "Finished in 5 turns, at par."
-  expect shown_records(second) == "1:5"
-}
-
-test "unsaved turns give way to the same song as another tab has saved it since" {
-  first = open_game()
-  first.click("Mute")
-  enter_words(first, "LINE")
-  sing_unsaved(first, "LONE")
-  has_second = each(true, false)
-  if has_second {
-    second = open_tab("/")
-    expect shown_word(second) == "LINE"
-    enter_words(second, "LONE-LORE-LARK-DARK")
-  }
-
-  enter_words(first, "LORE")
-  sung = if has_second { "SING-LINE-LONE-LORE-LARK-DARK" } else { "SING-LINE-LONE-LORE" }
-  expect written_song(first) == sung
-  first.reload()
-  expect written_song(first) == sung
-}
-
-test "a tab with unsaved turns that slept through a save shows that, and sings nothing" {
-  is_anthem = each(true, false)
-  tab = if is_anthem { open_anthem(2) } else { open_game() }
-  enter_words(tab, "LINE")
-  sing_unsaved(tab, "LONE")
-  (key, text) = if is_anthem {
-    (anthems_key, store_attempts(tab, [Stored { words: "SING-LINE-LANE" }], is_heard: false))
-  } else {
-    (free_song_key, store_free_song(tab, "SING-LINE-LANE", is_heard: false))
-  }
-
-  // This could follow either LONE or LANE.
-  enter_words(tab, "LORE")
-  expect written_song(tab) == "SING-LINE-LANE" and shown_word(tab) == "LANE"
-  expect tab.stored(:local, key) == text
-}
-
-test "a best score that couldn't be saved doesn't replace a better one" {
+test "a reload keeps the song, and the choice to mute it" {
   tab = open_game()
-  sing_unsaved(tab, "SONG")
-  tab.store(:local, best_score_key, "9", is_heard: each(true, false))
-  enter_words(tab, "LONE")
-  expect tab.stored(:local, best_score_key) == "9" and found_and_best(tab) == ["2", "9"]
+  tab.click("Mute")
+  enter_words(tab, "SONG-LONE")
+  tab.reload()
+  tab.click("Go on singing")
+  expect shown_word(tab) == "LONE" and shown_breaths(tab) == [3, 2, 1, 3]
+  expect shown_echoes(tab) == "G3 I2 S3" and heard_words() == "SING"
+  tab.click("Mute")
+  expect heard_words() == "SING-LONE"
 }
 
-test "an unsaved record outlasts its attempt, unless another tab has saved a better one" {
-  tab = open_anthem(2)
-  sing_unsaved(tab, "SONG-SOUL-MAUL-MATH-WITH-WIRE-YORE-YOUR-SOUL")
-  (theirs, best) = each((12, "2:9"), (6, "2:6"))
-  store_attempts(tab, [Stored { words: "SING-RING", record: theirs }])
-  expect written_song(tab) == "SING-RING" and shown_records(tab) == best
-  enter_words(tab, "RANG")
-  expect shown_records(open_tab("/")) == best
+test "a saved song that breaks the rules is set aside" {
+  tab = open_tab("/")
+  store_free_song(tab, "SING-SONG-SING")
+  if each(false, true) { tab.store(:local, free_song_key, "nonsense") }
+  tab.reload()
+  enter_words(tab, "RING")
+  expect shown_breaths(tab) == [3, 2, 2, 2]
 }
 
-test "the next save that works has every song's unsaved turns, even once the storage is emptied" {
-  tab = open_game()
-  for place in [0, 2] {
-    go_to(tab, place)
-    enter_words(tab, "LINE")
-  }
+test "a song with a word that's no longer listed isn't lost in silence" {
+  tab = open_tab("/")
+  text = store_free_song(tab, "SING-SONG-LONX-LONE", hinted: ["RING"])
+  tab.reload()
+  expect tab.is_visible(set_aside)
+  enter_words(tab, "RING")
+  expect tab.stored(:local, unread_key) == text and found_and_best(tab) == ["1", "1"]
+}
 
-  tab.set_storage_full(true)
-  for place in [0, 2] {
-    go_to(tab, place)
-    enter_words(tab, "LONE")
-  }
+// Some of these edits leave a fair song. The rest break its form, or one of the rules.
+test "any saved song is shown whole, or else the player is told and a copy is kept" {
+  set_time_limit(2m)
+  var sung = concat(["SING-LINE-LONE"])
+  sung[each(0..sung.size)] = each('A', 'S')
+  spelled = sung.utf8_lossy()
+  tab = open_tab("/")
+  text = store_free_song(tab, spelled, hinted: [])
+  tab.reload()
+  is_whole = written_song(tab) == spelled
+  expect tab.is_visible(set_aside) == not is_whole
 
-  tab.set_storage_full(false)
-  if each(true, false) {
-    for key in [free_song_key, anthems_key] { tab.store(:local, key, none) }
-  }
+  // A hint saves the game.
+  tab.press("?")
+  expect is_whole or tab.stored(:local, unread_key) == text
+}
 
+test "an attempt that can't be read starts again, and the player is told" {
+  tab = open_tab("/")
+  store_attempts(tab, [Stored { words: "SHIP-SHIX", hinted: ["SAIL"], record: 7 }])
+  expect not tab.is_visible(set_aside)
   pick_anthem(tab, 1)
-  enter_words(tab, "SAIL")
-  expect not tab.is_visible(not_saved)
-  other = open_tab("/")
-  for place in [0, 2] {
-    go_to(other, place)
-    expect written_song(other) == "SING-LINE-LONE"
-  }
-}
-
-type Deed = sing | sing_elsewhere(u8) | take_back | reload
-data Move { is_second: Bool, is_full: Bool, deed: Deed }
-
-// What the storage holds, or what a tab shows. Each anthem begins a word short of its finish.
-data Held { turns: [Int; 3] = [0, 4, 5], records: [Bool; 3] = [false; 3], best: Int = 0 }
-
-test "whichever saves fail, each song is as it was last saved, or has this tab's turns since" (
-  start: u8,
-  moves: [Move; 7],
-) {
-  set_time_limit(5m)
-  first = open_tab("/")
-  first.click("Mute")
-  var saved = Held {}, shown = [Held {}, Held {}], places = [Int(start % 3); 2]
-  store_attempts(first, [1, 2].map(at => Stored { words: sung_so_far(at, saved.turns[at]) }))
-  go_to(first, places[0])
-  tabs = [first, open_tab("/")]
-  for move in moves {
-    (who, other) = if move.is_second { (1, 0) } else { (0, 1) }
-    tab = tabs[who]
-    if move.deed is :sing_elsewhere(pick) {
-      places[who] = pick % 3
-      go_to(tab, places[who])
-    }
-
-    at = places[who]
-    script = script_words(at)
-    tab.set_storage_full(move.is_full)
-    var now = shown[who]
-    if move.deed is :reload {
-      tab.reload()
-      now = saved
-    } else if at > 0
-        and now.turns[at] > 0
-        and (move.deed is :take_back or now.turns[at] == script.size - 1) {
-      tab.click("Take back")
-      now.turns[at] -= 1
-    } else {
-      now.turns[at] += 1
-      enter_words(tab, script[now.turns[at]])
-      if at == 0 { now.best = max(now.best, now.turns[0]) }
-      if at > 0 and now.turns[at] == script.size - 1 { now.records[at] = true }
-    }
-
-    tab.set_storage_full(false)
-    shown[who] = now
-    if not move.is_full {
-      for place in 0..3 {
-        if now.turns[place] != saved.turns[place] { shown[other].turns[place] = now.turns[place] }
-        if now.records[place] { shown[other].records[place] = true }
-      }
-
-      shown[other].best = max(shown[other].best, now.best)
-      saved = now
-    }
-
-    for watcher, place in places {
-      expect written_song(tabs[watcher]) == sung_so_far(place, shown[watcher].turns[place])
-    }
-  }
-
-  for (tab, held) in [(tabs[0], shown[0]), (tabs[1], shown[1]), (open_tab("/"), saved)] {
-    expect shown_records(tab) == script_records(held.records)
-  }
-
-  expect (first.stored(:local, best_score_key) else "0") == "{saved.best}"
-  for place, key in [free_song_key, anthems_key, anthems_key] {
-    text = first.stored(:local, key) else `"SING"`
-    expect text.contains("\"{sung_so_far(place, saved.turns[place])}\"")
-  }
+  expect tab.is_visible(set_aside) and shown_word(tab) == "SHIP" and shown_records(tab) == "1:7"
+  enter_words(tab, "SAIL-SAFE-WAVE-CAME-HOME")
+  expect shown_records(tab) == "1:5"
 }

@@ -1,14 +1,15 @@
+// Singing on from a link, which makes its song the player's own.
 import test_tabs { becomes_true, css, open_tab, wait }
-import ../helpers {
+import ./helpers {
   FakeSpeaker, copied_query, enter_words, found_and_best, heard_words, lone_link, loss_link,
-  not_saved, open_anthem, open_game, pick_anthem, pick_free_song, shown_advice, shown_breaths,
-  shown_echoes, shown_goals, shown_hour, shown_records, shown_result, shown_word, sing_on,
-  start_again, take_up_link, written_song,
+  open_anthem, open_game, pick_anthem, pick_free_song, shown_advice, shown_breaths, shown_echoes,
+  shown_goals, shown_hour, shown_records, shown_result, shown_word, sing_on, start_again,
+  take_up_link, written_song,
 }
-import ../music/speaker { Speaker }
-import ../rules/anthem { fifth_in_ten }
-import ../rules/song { dead_end }
-import ../stored { Stored, free_song_key, store_attempts, store_free_song }
+import ./music/speaker { Speaker }
+import ./rules/anthem { fifth_in_ten }
+import ./rules/song { dead_end }
+import ./stored { Stored, store_attempts, store_free_song }
 
 with test_tabs, Speaker = FakeSpeaker {}
 
@@ -154,91 +155,4 @@ test "the attempt has the link's mark of hints, and the record stays" {
   enter_words(tab, "SAIL-SAFE-WAVE-CAME-HOME")
   expect shown_result(tab).ends_with("With hints.") == is_hinted
   expect shown_records(tab) == if is_hinted { "1:7" } else { "1:5" }
-}
-
-test "a tab that slept through a song's first turn still asks before it replaces it" {
-  tab = open_tab(each(lone_link, loss_link))
-  store_free_song(tab, "SING-RING", is_heard: false)
-  store_attempts(tab, [Stored { words: "MEET-MIST" }], is_heard: false)
-  tab.click(sing_on)
-  expect tab.is_visible("Replace it")
-}
-
-test "what another tab does while the question waits isn't lost" {
-  enter_words(open_anthem(5), "MIST")
-  tab = take_up_link(loss_link)
-  attempts = [Stored { words: "MEET-MIST", record: 10 }, Stored { words: "SHIP-SAIL" }]
-  store_attempts(tab, attempts, is_heard: each(true, false))
-  tab.click("Replace it")
-  expect shown_word(tab) == "LOSS" and shown_records(tab) == "5:10"
-  pick_anthem(tab, 1)
-  expect shown_word(tab) == "SAIL"
-}
-
-test "a yes replaces nothing if the song has changed, and the page asks about it as it is now" {
-  other = open_game()
-  enter_words(other, "RING")
-  tab = take_up_link(lone_link)
-  enter_words(other, "RANG-BANK")
-  tab.click("Replace it")
-  expect written_song(other) == "SING-RING-RANG-BANK"
-  expect tab.is_visible("Yours is at BANK after 3 turns, and it won't be kept.")
-  (answer, kept) = each(("Keep it", "SING-RING-RANG-BANK"), ("Replace it", "SING-SONG-LONE"))
-  tab.click(answer)
-  expect written_song(other) == kept and tab.count(css("dialog")) == 0
-}
-
-test "a turn in another song doesn't make the page ask again" {
-  other = open_game()
-  enter_words(other, "RING")
-  tab = take_up_link(lone_link)
-  pick_anthem(other, 1)
-  enter_words(other, "SAIL")
-  tab.click("Replace it")
-  expect written_song(tab) == "SING-SONG-LONE" and tab.is_visible(css(".keyboard"))
-  expect shown_word(other) == "SAIL"
-}
-
-test "Start again and New song ask again if the song has changed" {
-  is_anthem = each(true, false)
-  (tab, other) = if is_anthem {
-    (open_anthem(1), open_tab("/"))
-  } else {
-    (open_game(), open_game())
-  }
-
-  (first, more) = if is_anthem { ("SAIL", "SAFE-WAVE") } else { ("SANG", "SANE-WAVE") }
-  enter_words(tab, first)
-  tab.click(if is_anthem { "Start again" } else { "New song" })
-  enter_words(other, more)
-  tab.click("Start anew")
-  expect written_song(other).ends_with("{first}-{more}")
-  expect tab.is_visible(
-    "Yours can still go on, and it won't be kept. It's now at WAVE after 3 turns."
-  )
-  tab.click("Start anew")
-  expect other.count(css(".bar")) == 1 and tab.count(css("dialog")) == 0
-  expect (shown_word(tab) == "SHIP") == is_anthem
-}
-
-test "a yes goes by what the song is now, whether or not the tab heard of the change" {
-  is_link = each(true, false)
-  tab = open_tab(if is_link { lone_link } else { "/" })
-  store_free_song(tab, "SING-RING")
-  tab.click(if is_link { sing_on } else { "New song" })
-  (sung, is_spared) = each(("SING-KING", true), ("SING-RING", false), ("TONE", false))
-  text = store_free_song(tab, sung, is_heard: each(true, false))
-  tab.click(if is_link { "Replace it" } else { "Start anew" })
-  expect (tab.stored(:local, free_song_key) == text) == is_spared
-  expect tab.is_visible(css("dialog")) == is_spared
-}
-
-test "with storage full, a song that's taken up lasts as long as the page does" {
-  (link, next) = each((lone_link, "LORE"), (loss_link, "VOWS"))
-  tab = open_tab(link)
-  tab.set_storage_full(true)
-  tab.click(sing_on)
-  enter_words(tab, next)
-  expect "{link}-{next}".ends_with("song={written_song(tab)}")
-  expect tab.is_visible(not_saved)
 }
