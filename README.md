@@ -34,7 +34,7 @@ pixels, and no key is under 24 by 32. Smaller windows may scroll. A short, wide 
 beside the keys, and the written song below them.
 
 Notices and toasts are clear of the keys, and in a small window they're at the top. There's sure to
-be room for them only in the eight sizes that test/reaching.py lists. A small window shows just the
+be room for them only in the eight sizes that test/layout_with_notices.py lists. A small window shows just the
 newest two toasts, or one along with a notice, and on an upright phone a toast takes the place of
 the hour's banner.
 
@@ -227,10 +227,10 @@ short of the screen, the browser's storage and the speakers, as the last list he
 - That in eight sizes of window from 320 by 568 up, with a failed save, toasts, the hour's banner
   and an anthem's result, all that's needed for play is in view and uncovered, no text is under 10
   pixels or runs into other text, and no key is under 24 by 32. A link's three buttons are in
-  view in those sizes too, with toasts. No real phone has been tried (test/reaching.py).
+  view in those sizes too, with toasts. No real phone has been tried (test/layout_with_notices.py).
 - That the same holds without notices and toasts, with touch or a mouse and its scrollbar, in six
-  short windows (test/fitting.py) and in the smallest that each layout is used for
-  (test/squeezing.py). slow/sweeping.py, which is run by hand, tries several hundred sizes. All of
+  short windows (test/layout_in_short_windows.py) and in the smallest that each layout is used for
+  (test/layout_at_thresholds.py). slow/sweeping.py, which is run by hand, tries several hundred sizes. All of
   this is with the fonts of one Linux machine, and the browser's usual size of type.
 - What a player hears, measured on its way to the speakers: the chord and its changes, an echo, a
   replay, and that Mute silences everything within a quarter of a second (test/hearing.py).

@@ -4,9 +4,8 @@ import sys
 
 sys.dont_write_bytecode = True
 from chromium import blank_tab, expect
+from game import WRITTEN, sing
 from songs import ROUND
-
-WRITTEN = "[...document.querySelectorAll('.bar .word')].map(it => it.textContent).join('-')"
 
 with blank_tab() as tab:
     for anthem in ["", "anthem=2&"]:
@@ -18,8 +17,7 @@ with blank_tab() as tab:
                 tab.wait_for_text("after 1,501 turns")
                 tab.click("Replace it")
             tab.wait_until("document.querySelector('.keyboard')")
-            tab.press(*word.lower(), "Enter")
-            tab.wait_until(f"{WRITTEN}.endsWith('{word}')")
+            sing(tab, word)
             query = tab.run("location.search")
             expect(query == "", "the address no longer has the link", query[:40])
             tab.visit()

@@ -1,13 +1,13 @@
 #!/usr/bin/env python3
 """Checks the built game's pars and hints against a search of its own, and times the hints."""
 import functools
-import json
 import os
 import random
 import sys
 
 sys.dont_write_bytecode = True
 from chromium import blank_tab, expect
+from game import open_own_song
 
 # As the ticket gave them.
 ANTHEMS = {
@@ -93,9 +93,7 @@ def is_good_hint(sung, hint, goals, par):
 
 
 def timed_hint(tab, number, sung):
-    book = {"pages": {sung[0].lower(): {"words": "-".join(sung)}}}
-    tab.run(f"localStorage['dome.anthems'] = {json.dumps(json.dumps(book))}; sessionStorage['dome.anthem'] = {number}")
-    tab.visit()
+    open_own_song(tab, number, "-".join(sung))
     tab.wait_for_text("Take back")
     tab.press("Escape")
 

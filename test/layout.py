@@ -1,9 +1,9 @@
-"""Measures the built game's layout, for the scripts that check it."""
-import json
+"""Measures the built game's layout, for the scripts whose names begin with layout_."""
 import pathlib
 import re
 
 from chromium import blank_tab, expect
+from game import open_own_song
 from songs import FINISHED_NIGHT, NIGHT
 
 # A finished anthem has the most to show. Here it's at a link, the longest advice, the welcome and an ending.
@@ -19,7 +19,6 @@ FULL = [(2, NIGHT), (0, NIGHT), (2, NIGHT, False), f"?anthem=2&song={NIGHT}", f"
 STANDSTILL = """{
   const later = setTimeout
   window.setTimeout = (step, ms, ...rest) => ms > 3000 ? 0 : later(step, ms, ...rest)
-  window.store = Storage.prototype.setItem
   Storage.prototype.setItem = () => { throw new DOMException("Full", "QuotaExceededError") }
 }"""
 
@@ -90,12 +89,8 @@ def windows(widths, heights):
 
 
 def open_scene(tab, anthem, song, is_singing=True):
-    """Opens this song as the player's own. Anthem 0 is the free song."""
-    book = {"pages": {song[:4].lower(): {"words": song, "hinted": ["WITH"]}}}
-    key, saved = ("dome.anthems", book) if anthem else ("dome.game", {"words": song})
-    tab.run(f"store.call(localStorage, '{key}', {json.dumps(json.dumps(saved))})")
-    tab.run(f"store.call(sessionStorage, 'dome.anthem', '{anthem}')")
-    tab.visit()
+    """An attempt has the mark of hints, which makes its result longer."""
+    open_own_song(tab, anthem, song, is_hinted=True)
     if is_singing:
         tab.press("Escape")
         tab.wait_until("!document.body.innerText.includes('Go on singing')")

@@ -4,13 +4,7 @@ import sys
 
 sys.dont_write_bytecode = True
 from chromium import blank_tab, expect
-
-WRITTEN = "[...document.querySelectorAll('.bar .word')].map(it => it.textContent).join('-')"
-
-
-def sing(tab, word):
-    tab.press(*word.lower(), "Enter")
-    tab.wait_until(f"{WRITTEN}.endsWith('{word}')")
+from game import WRITTEN, sing
 
 
 def move(tab, step):

@@ -5,6 +5,7 @@ import sys
 
 sys.dont_write_bytecode = True
 from chromium import blank_tab, expect
+from game import open_own_song
 from songs import NIGHT
 
 # Takes pictures of the page as it is, without some elements, and with only those in white. For each
@@ -84,9 +85,7 @@ def look(tab):
 
 
 def open_song(tab, last_word):
-    saved = json.dumps({"words": NIGHT[:NIGHT.index(last_word) + 4]})
-    tab.run(f"localStorage['dome.game'] = {json.dumps(saved)}")
-    tab.visit()
+    open_own_song(tab, 0, NIGHT[:NIGHT.index(last_word) + 4])
     tab.press("Escape")
     tab.wait_until("document.querySelector('.keyboard') && !document.querySelector('.herald')")
 

@@ -1,5 +1,5 @@
 #!/usr/bin/env python3
-"""Measures the built game's most crowded moments, to check that all of it can be read and tapped."""
+"""Checks that the built game can be read and tapped with toasts and a failed save's notice, in eight windows."""
 import sys
 
 sys.dont_write_bytecode = True
