@@ -101,6 +101,20 @@ test "unsaved turns give way to the same song as another tab has saved it since"
   expect written_song(first) == sung
 }
 
+test "unsaved turns give way to another tab's hint, even if the attempt was already marked" {
+  first = open_anthem(1)
+  if each(false, true) { first.click("Hint") }
+  enter_words(first, "SAIL")
+  sing_unsaved(first, "SAFE")
+  second = open_tab("/")
+  expect shown_word(second) == "SAIL"
+  second.press("?")
+  expect written_song(first) == "SHIP-SAIL"
+  enter_words(first, "SAFE-WAVE-CAME-HOME")
+  expect shown_result(first) == "Finished in 5 turns, at par. With hints."
+  expect shown_records(first) == ""
+}
+
 test "a tab with unsaved turns that slept through a save shows that, and sings nothing" {
   is_anthem = each(true, false)
   tab = if is_anthem { open_anthem(2) } else { open_game() }

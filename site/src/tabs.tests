@@ -1,9 +1,10 @@
 // Two tabs at once, and a tab that has been frozen while another saved.
 import test_tabs { css, open_tab }
 import ./helpers {
-  FakeSpeaker, enter_words, go_to, lone_link, loss_link, open_anthem, open_game, pick_anthem,
-  pick_free_song, script_records, script_words, shown_breaths, shown_records, shown_result,
-  shown_word, sing_on, start_again, sung_so_far, take_up_link, type_letters, written_song,
+  FakeSpeaker, enter_words, found_and_best, go_to, lone_link, loss_link, open_anthem, open_game,
+  pick_anthem, pick_free_song, script_records, script_words, shown_breaths, shown_records,
+  shown_result, shown_word, sing_on, start_again, sung_so_far, take_up_link, type_letters,
+  written_song,
 }
 import ./model { Deed, perform }
 import ./music/speaker { Speaker }
@@ -34,6 +35,16 @@ test "another tab's turn clears a draft only in the same song" {
   pick_anthem(other, 1)
   enter_words(other, "SAIL")
   expect shown_word(tab) == "SAIL"
+}
+
+test "another tab's hint clears a draft in the free song, but not in an anthem" {
+  (place, shown) = each((0, "SING"), (2, "RING"))
+  (tab, other) = (open_game(), open_game())
+  for player in [tab, other] { go_to(player, place) }
+  type_letters(tab, "R")
+  expect shown_word(tab) == "RING"
+  other.click("Hint")
+  expect shown_word(tab) == shown
 }
 
 test "a tab that slept through a better song doesn't replace its best score" {
@@ -151,6 +162,18 @@ test "a turn in another song doesn't make the page ask again" {
   expect shown_word(other) == "SAIL"
 }
 
+test "a hint doesn't make the page ask again, and Start again clears its mark" {
+  (tab, other) = (open_anthem(1), open_game())
+  enter_words(tab, "SAIL")
+  tab.click("Start again")
+  other.click("Hint")
+  expect shown_word(other) != "SAIL"
+  tab.click("Start anew")
+  expect written_song(tab) == "SHIP" and tab.count(css("dialog")) == 0
+  enter_words(tab, "SAIL-SAFE-WAVE-CAME-HOME")
+  expect shown_result(tab) == "Finished in 5 turns, at par." and shown_records(tab) == "1:5"
+}
+
 test "Start again and New song ask again if the song has changed" {
   is_anthem = each(true, false)
   (tab, other) = if is_anthem {
@@ -171,6 +194,17 @@ test "Start again and New song ask again if the song has changed" {
   tab.click("Start anew")
   expect other.count(css(".bar")) == 1 and tab.count(css("dialog")) == 0
   expect (shown_word(tab) == "SHIP") == is_anthem
+}
+
+test "New song asks again about a song that has ended meanwhile, which can then be kept" {
+  (tab, other) = (open_game(), open_game())
+  enter_words(tab, "RING")
+  tab.click("New song")
+  enter_words(other, "KING-WING")
+  tab.click("Start anew")
+  expect tab.is_visible("Yours has ended, and it won't be kept. It's now at WING after 3 turns.")
+  tab.click("Keep it")
+  expect written_song(tab) == "SING-RING-KING-WING" and found_and_best(tab) == ["3", "3"]
 }
 
 test "a yes goes by what the song is now, whether or not the tab heard of the change" {
