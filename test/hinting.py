@@ -9,7 +9,7 @@ sys.dont_write_bytecode = True
 from chromium import blank_tab, expect
 from game import open_own_song
 
-# As the ticket gave them.
+# Each anthem's words and par. They're written out again, so that a slip in anthem.stet can't hide.
 ANTHEMS = {
     "SHIP SAIL WAVE HOME": 5, "SING WITH YOUR SOUL": 6, "SEED RAIN ROOT TREE": 6,
     "WOOL SPIN YARN COAT": 6, "MEET KISS VOWS RING": 7, "TIME WILL TELL TRUE": 7,

@@ -5,7 +5,7 @@ import sys
 sys.dont_write_bytecode = True
 from chromium import blank_tab, expect
 from layout import FAULTS, STANDSTILL, open_scene
-from songs import DEAD_END, FINISHED_NIGHT, NIGHT
+from songs import BLOCKED_SONG, FINISHED_NIGHT, NIGHT
 
 # The first three are the phones that the owner named. All but the last two have touch screens.
 SIZES = [(320, 568), (390, 760), (844, 390), (360, 640), (667, 375), (768, 1024), (1060, 600), (1280, 800)]
@@ -13,8 +13,8 @@ SIZES = [(320, 568), (390, 760), (844, 390), (360, 640), (667, 375), (768, 1024)
 # Each is a song, a turn and whether it's in the second anthem. They give the longest advice, the
 # longest banner for an hour, a full dome with a score of two digits, and the longest result.
 SCENES = [
-    (DEAD_END[:-5], "iffy", False), (NIGHT[:39], "most", False), (NIGHT[:-5], "home", False),
-    (DEAD_END[:-5], "iffy", True), (FINISHED_NIGHT[:-5], FINISHED_NIGHT[-4:].lower(), True),
+    (BLOCKED_SONG[:-5], "iffy", False), (NIGHT[:39], "most", False), (NIGHT[:-5], "home", False),
+    (BLOCKED_SONG[:-5], "iffy", True), (FINISHED_NIGHT[:-5], FINISHED_NIGHT[-4:].lower(), True),
 ]
 
 # These give a full dome, the longest banner under an anthem's goals, and the longest result.

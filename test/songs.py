@@ -7,8 +7,8 @@ NIGHT = (
     "NOTE-DOME-DEMO-DELL-WILL-WICK-WIRY-FURY-VARY-TARS-NABS-HAGS-HOPS-HOME"
 )
 
-# After this, the echoes block every word although nobody is exhausted.
-DEAD_END = "SING-BINS-BASS-BALL-DOLL-DORM-DODO-UNDO-INTO-INKY-IFFY"
+# After this, the echoes block every word although nobody is exhausted, so the choir has to hold.
+BLOCKED_SONG = "SING-BINS-BASS-BALL-DOLL-DORM-DODO-UNDO-INTO-INKY-IFFY"
 
 # This finishes the second anthem in 21 turns, and reaches Dawn with its last word.
 FINISHED_NIGHT = (

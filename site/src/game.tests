@@ -5,7 +5,7 @@ import ./helpers {
 }
 import ./model { Deed, Model, perform, sing_any_word }
 import ./music/speaker { Speaker }
-import ./rules/song { dead_end, whole_night }
+import ./rules/song { blocked_song, whole_night }
 import ./stored { free_song_key, store_free_song }
 
 with test_tabs, Speaker = FakeSpeaker {}
@@ -130,7 +130,7 @@ test "whatever is typed, the page takes just the turns that a plain model allows
   attempts: [Typing; 10],
 ) {
   set_time_limit(5m)
-  start = if is_blocked { dead_end } else { "SING" }
+  start = if is_blocked { blocked_song } else { "SING" }
   tab = open_tab("/")
   store_free_song(tab, start)
   tab.press("escape")

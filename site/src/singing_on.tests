@@ -8,7 +8,7 @@ import ./helpers {
 }
 import ./music/speaker { Speaker }
 import ./rules/anthem { fifth_in_ten }
-import ./rules/song { dead_end }
+import ./rules/song { blocked_song }
 import ./stored { Stored, store_attempts, store_free_song }
 
 with test_tabs, Speaker = FakeSpeaker {}
@@ -94,7 +94,7 @@ test "a free song's link leaves the anthem that the player was in, though it ope
 }
 
 test "a song is taken up at its last turn, however much of it was heard" {
-  tab = open_tab("/?song={dead_end}")
+  tab = open_tab("/?song={blocked_song}")
   tab.click("Listen")
   expect becomes_true(10s, () => shown_word(tab) == "BASS")
   tab.click("Stop listening")

@@ -82,7 +82,7 @@ test "a tab that slept through a hint doesn't set a record with that attempt" {
     and shown_records(tab) == ""
 }
 
-test "a tab that slept through some turns shows them, and doesn't overwrite them" {
+test "a tab that slept through an anthem's turns shows them, and doesn't overwrite them" {
   tab = open_anthem(1)
   store_attempts(tab, [Stored { words: "SHIP-SAIL-SAFE", record: 5 }], is_heard: false)
   type_letters(tab, "SKIP")
@@ -95,7 +95,7 @@ test "a tab that slept through some turns shows them, and doesn't overwrite them
   expect shown_word(tab) == "SAFE" and shown_records(tab) == "1:5"
 }
 
-test "nor does a tab that slept through the free song's turns" {
+test "a tab that slept through the free song's turns shows them, and doesn't overwrite them" {
   tab = open_game()
   text = store_free_song(tab, "SING-SONG-LONE", is_heard: false)
   type_letters(tab, "RING")

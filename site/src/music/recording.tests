@@ -1,7 +1,7 @@
 import math { tau }
 import test_tabs { BrowserTab, TestFile, open_tab, wait }
 import ../helpers { enter_words, open_game }
-import ../rules/song { dead_end, song_of }
+import ../rules/song { blocked_song, song_of }
 import ./harmony
 
 const cut_short = "The recording has the first ten minutes."
@@ -145,7 +145,7 @@ test "only the singers who change are heard to breathe" with test_tabs {
 
 test "a held chord goes on sounding, with no breath and no gap" with test_tabs {
   set_time_limit(5m)
-  file = download_of("{dead_end}-IFFY")
+  file = download_of("{blocked_song}-IFFY")
 
   // The held bar is the eleventh after the opening, and begins at 26.4 seconds.
   expect breaths_heard(file, 10) == 2 and breaths_heard(file, 11) == 0

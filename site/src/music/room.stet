@@ -59,7 +59,8 @@ pub fn Room.whisper(self, singer: Singer, hertz: F64, level: F64, time: F64, sec
   source.stop(time + seconds)
 }
 
-// A glassy tone that swells and dies away as it crosses the dome from `side`, which is -1 or 1.
+// A glassy tone that swells and dies away as it crosses the dome. It starts at `side`, which is
+// anywhere from -1 at the far left to 1 at the far right, and ends opposite that.
 pub fn Room.shimmer(self, hertz: F64, level: F64, side: F64, time: F64) {
   tone = OscillatorNode(@context, frequency: hertz)
   volume = GainNode(@context, gain: 0.0)

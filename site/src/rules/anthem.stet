@@ -59,6 +59,13 @@ pub fn Anthem.reached(self, turns: [Turn]) -> List<Int> {
 
 spec fn turn_before(reached: [Int], goal: Int) -> Int { reached.get(goal - 1) else 0 }
 
+// How many turns it took to reach the last goal, whatever has been sung since.
+pub fn Anthem.finish(self, turns: [Turn]) -> Int? {
+  claim result == if @reached(turns).size == 3 { @reached(turns).last() } else { none }
+
+  @reached(turns).get(@goals().size - 1)
+}
+
 pub type Attempt {
   pub readonly anthem: Anthem,
   pub readonly song: Song,
@@ -92,8 +99,7 @@ pub fn Attempt.read(anthem: Anthem, sung: Str, is_hinted: Bool) -> Attempt? {
 
 pub fn Attempt.reached(self) -> List<Int> { @anthem.reached(@song.turns) }
 
-// How many turns it took to reach the third goal, whatever has been sung since.
-pub fn Attempt.finish(self) -> Int? { @reached().get(2) }
+pub fn Attempt.finish(self) -> Int? { @anthem.finish(@song.turns) }
 
 pub fn Attempt.result(self) -> Text? {
   turns = try @finish()

@@ -43,6 +43,6 @@ test result_of {
 }
 
 test "a held chord is a turn" {
-  sung = song.dead_end + "-IFFY-DEFY-DEAD-BEAD-BAAS-BATH-WITH-GOTH-GOUT-YOUR-SOUL"
+  sung = song.blocked_song + "-IFFY-DEFY-DEAD-BEAD-BAAS-BATH-WITH-GOTH-GOUT-YOUR-SOUL"
   expect attempt_of(sung).finish() == 21
 }

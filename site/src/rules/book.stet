@@ -45,7 +45,7 @@ pub fn Book.keep(
 ) {
   require song.turns[0].choir.word == anthem.opening()
   spec was = (old self).record(anthem)
-  spec finish = anthem.reached(song.turns).get(2)
+  spec finish = anthem.finish(song.turns)
   spec is_own = not is_from_link and not (old self).is_borrowed(anthem)
 
   claim if @attempt(anthem) returns found {
@@ -69,7 +69,7 @@ pub fn Book.keep(
   proof reads_back(song)
   is_linked = @is_borrowed(anthem) or is_from_link
   var record = @record(anthem)
-  if not is_linked and hinted.is_empty() and anthem.reached(song.turns).get(2) is some(turns) {
+  if not is_linked and hinted.is_empty() and anthem.finish(song.turns) is some(turns) {
     record = min(turns, record else turns)
   }
 

@@ -87,13 +87,8 @@ spec fn after_rest(draft: Draft, word: Word, first: Singer) -> Draft {
   typed
 }
 
-// After a hint or the Soprano's letter, the next four letters are the word that's offered.
-pub proof fn types_over(draft: Draft, last: Letter, hint: Word, word: Word, held: Word) {
-  spec filled = after_letter(draft, last)
-  claim if filled.is_finished() and draft.cursor == :soprano {
-    after_word(filled, word).over(held) == word
-  }
-
+// After a hint, the next four letters are the word that's offered.
+pub proof fn types_over(hint: Word, word: Word, held: Word) {
   claim after_word(Draft.of(hint), word).over(held) == word
 }
 

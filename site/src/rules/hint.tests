@@ -1,10 +1,10 @@
 import ./anthem { Anthem, attempt_of, fifth_in_ten }
-import ./song { dead_end, song_of }
+import ./song { blocked_song, song_of }
 import ./words { word }
 
 test "a hint finds the only word that's left, and there's none when no word is" {
   expect suggest(song_of("SING-RING-KING-KINK")) == word("KOOK")
-  expect suggest(song_of(each("SING-RING-KING-WING", dead_end))) is none
+  expect suggest(song_of(each("SING-RING-KING-WING", blocked_song))) is none
 }
 
 // ONYX is new to this song, but only held chords and the ending can follow it.
@@ -58,7 +58,7 @@ test "a hint ends the song only to finish the anthem" {
 }
 
 test "after the finish, and when no word fits, an anthem's hint is the free song's" {
-  sung = each("SHIP-SAIL-SAFE-WAVE-CAME-HOME", "SING-RING-KING-WING", dead_end)
+  sung = each("SHIP-SAIL-SAFE-WAVE-CAME-HOME", "SING-RING-KING-WING", blocked_song)
   expect guide(attempt_of(sung)) == suggest(song_of(sung))
 }
 

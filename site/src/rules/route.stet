@@ -4,17 +4,17 @@ import ./song { Song }
 import ./words { Word }
 
 // A word's position in `words.listed`.
-type Place = Int
+type WordIndex = Int
 
 // `steps` has the fewest turns from each word to the goal, if there were no breaths or echoes.
-data Leg { goal: Place, steps: List<Int>, is_last: Bool }
+data Leg { goal: WordIndex, steps: List<Int>, is_last: Bool }
 
-pub type Route { neighbors: List<List<Place>>, legs: List<Leg> }
+pub type Route { neighbors: List<List<WordIndex>>, legs: List<Leg> }
 
 pub fn Route.new(goals: [Word]) -> Route {
   neighbors = find_neighbors()
   legs = List.filled_by(goals.size, at => {
-    goal = place_of(goals[at])
+    goal = index_of(goals[at])
     Leg { goal, steps: steps_to(goal, neighbors), is_last: at == goals.size - 1 }
   })
 
@@ -33,15 +33,16 @@ pub fn Route.toward_next_goal(self, song: Song, turns: Int) -> Word? {
 
 fn Route.first_word(self, song: Song, legs: [Leg], turns: Int) -> Word? {
   var trial = copy song
-  if not @extend(edit trial, place_of(song.latest().choir.word), legs, turns) { return none }
+  if not @extend(edit trial, index_of(song.latest().choir.word), legs, turns) { return none }
   trial.turns[song.turns.size].choir.word
 }
 
-// Sings on from `place` through these legs, or else returns false and leaves the song as it was.
-fn Route.extend(self, edit song: Song, place: Place, legs: [Leg], turns: Int) -> Bool {
+// Sings on through these legs, or else returns false and leaves the song as it was. `index` is that
+// of the song's latest word.
+fn Route.extend(self, edit song: Song, index: WordIndex, legs: [Leg], turns: Int) -> Bool {
   leg = legs[0]
   time_allowed = time_for_first_leg(song, legs, turns) else return false
-  for next in @turns_from(song, place) {
+  for next in @turns_from(song, index) {
     if leg.steps[next] >= time_allowed or not song.sing(words.listed[next]) { continue }
     rest = if next == leg.goal { legs[1..] } else { legs }
     is_found = if rest.is_empty() {
@@ -58,10 +59,10 @@ fn Route.extend(self, edit song: Song, place: Place, legs: [Leg], turns: Int) ->
 }
 
 // The words to try next, which is just the held chord if all of the others are blocked.
-fn Route.turns_from(self, song: Song, place: Place) -> List<Place> {
+fn Route.turns_from(self, song: Song, index: WordIndex) -> List<WordIndex> {
   choir = song.latest().choir
-  can_change = @neighbors[place].any(next => choir.refusal(words.listed[next]) is none)
-  if can_change { @neighbors[place] } else { [place] }
+  can_change = @neighbors[index].any(next => choir.refusal(words.listed[next]) is none)
+  if can_change { @neighbors[index] } else { [index] }
 }
 
 // The turns that the later legs leave over, or none if a goal's letter will echo for too long.
@@ -77,16 +78,18 @@ fn time_for_first_leg(song: Song, legs: [Leg], turns: Int) -> Int? {
   deadline
 }
 
-fn place_of(word: Word) -> Place { words.listed.find(word) else panic("that word isn't listed") }
+fn index_of(word: Word) -> WordIndex {
+  words.listed.find(word) else panic("that word isn't listed")
+}
 
 // For each word, those that differ from it in one or two letters.
-fn find_neighbors() -> List<List<Place>> {
-  var neighbors = List.filled(words.listed.size, List<Place>())
-  for place, word in words.listed {
-    for earlier in 0..place {
+fn find_neighbors() -> List<List<WordIndex>> {
+  var neighbors = List.filled(words.listed.size, List<WordIndex>())
+  for index, word in words.listed {
+    for earlier in 0..index {
       if word.distance(words.listed[earlier]) <= 2 {
-        neighbors[place].push(earlier)
-        neighbors[earlier].push(place)
+        neighbors[index].push(earlier)
+        neighbors[earlier].push(index)
       }
     }
   }
@@ -94,16 +97,16 @@ fn find_neighbors() -> List<List<Place>> {
   neighbors
 }
 
-fn steps_to(goal: Place, neighbors: [List<Place>]) -> List<Int> {
+fn steps_to(goal: WordIndex, neighbors: [List<WordIndex>]) -> List<Int> {
   // No word that can reach the goal is this far from it.
   unreached = neighbors.size
-  var steps = List.filled(neighbors.size, unreached), queue = Deque<Place>()
+  var steps = List.filled(neighbors.size, unreached), queue = Deque<WordIndex>()
   steps[goal] = 0
   queue.push_back(goal)
-  while queue.pop_front() is some(place) {
-    for next in neighbors[place] {
+  while queue.pop_front() is some(index) {
+    for next in neighbors[index] {
       if steps[next] == unreached {
-        steps[next] = steps[place] + 1
+        steps[next] = steps[index] + 1
         queue.push_back(next)
       }
     }

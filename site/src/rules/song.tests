@@ -5,8 +5,8 @@ pub const whole_night = "SING-LINE-LONE-LORE-LARK-DARK-DUSK-DUST-MOST-MELT-BELL-
   + "CURE-CUES-SEES-TEES-TEST-MIST-MASS-MANS-BANS-BARN-BORN-BONE-TONE-FINE-KIND-WILD-HILL-HALL-"
   + "HARP-PARS-POTS-VOTE-NOTE-DOME-DEMO-DELL-WILL"
 
-// After this, the echoes block every word although nobody is exhausted.
-pub const dead_end = "SING-BINS-BASS-BALL-DOLL-DORM-DODO-UNDO-INTO-INKY-IFFY"
+// After this, the echoes block every word although nobody is exhausted, so the choir has to hold.
+pub const blocked_song = "SING-BINS-BASS-BALL-DOLL-DORM-DODO-UNDO-INTO-INKY-IFFY"
 
 pub fn song_of(text: Str) -> Song { Song.read(text) else panic("that song breaks a rule") }
 
@@ -27,7 +27,7 @@ test "a word may be sung again, but doesn't move the night on" {
 }
 
 test "when the echoes block every word, the choir holds and the game goes on" {
-  var song = song_of(dead_end)
+  var song = song_of(blocked_song)
   expect song.latest().choir.must_hold() and not song.latest().choir.is_over()
   expect song.sing(word("IFFY"))
   expect song.latest().choir.breaths == [0, 2, 2, 1]
@@ -36,7 +36,7 @@ test "when the echoes block every word, the choir holds and the game goes on" {
 }
 
 test "turns are taken back one at a time, as far as the opening" {
-  sung = each(whole_night, dead_end + "-IFFY", "SING-RING-KING-WING").split('-').list()
+  sung = each(whole_night, blocked_song + "-IFFY", "SING-RING-KING-WING").split('-').list()
   var song = song_of(sung.join("-"))
   for size in reverse 0..sung.size {
     song.take_back()

@@ -84,7 +84,7 @@ test "an Enter too many doesn't take back the word that it sang" {
   expect heard_words() == "SHIP-SAIL"
 }
 
-test "nor does an Enter that's held down" {
+test "an Enter that's held down doesn't take back the word that it sang" {
   tab = open_anthem(1)
   tab.focus("Take back")
   type_letters(tab, "SAIL")
