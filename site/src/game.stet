@@ -13,19 +13,12 @@ import ./saves
 
 live other_tabs = storage.watch("dome.", on.outside_change: _ = catch_up())
 
-live saved = saves.own.free
-pub live book = saves.own.book
-
 pub var draft = Draft()
 
 // Why the word that was last offered was refused. It stays until the player types again.
 var complaint: Advice? = none
 
-// A change to the word list can make a saved song break the rules, and a new one takes its place.
-live kept_song = Song.read(@saved?.words else "")
-live free_song = @kept_song else Song(words.openings[0])
-live free_hints = if @saved is some(game) and @kept_song is not none { game.hinted } else { [] }
-live kept_attempt = if place.anthem is some(anthem) { @book.attempt(anthem) } else { none }
+live kept_attempt = if place.anthem is some(anthem) { saves.book.attempt(anthem) } else { none }
 
 pub live attempt = if place.anthem is some(anthem) {
   some(@kept_attempt else Attempt(anthem))
@@ -39,11 +32,11 @@ pub live is_unreadable = if place.anthem is none {
   saves.is_book_unreadable or @kept_attempt is none
 }
 
-pub live song = @attempt?.song else @free_song
+pub live song = @attempt?.song else saves.free_song.song
 
 live hints = match @attempt {
-  none => @free_hints
-  some(attempt) => if attempt.is_hinted { @book.hinted(attempt.anthem) } else { [] }
+  none => saves.free_song.unscored
+  some(attempt) => if attempt.is_hinted { saves.book.hinted(attempt.anthem) } else { [] }
 }
 
 pub live turn = @song.latest()
@@ -51,7 +44,7 @@ pub live is_over = @turn.choir.is_over()
 pub live must_hold = @turn.choir.must_hold()
 pub live would_hold = @must_hold and @draft.over(@turn.choir.word) == @turn.choir.word
 pub live guidance = @complaint else advice.for_draft(@turn, @draft)
-pub live score = @free_song.found(@free_hints)
+pub live score = saves.free_song.score()
 pub live best = max(saves.own.best, @score)
 
 pub fn write(letter: Letter) {
@@ -81,12 +74,12 @@ pub fn open(anthem: Anthem?) {
 // Takes in another tab's turns, hints and records, which a tab that has been frozen hasn't heard
 // of. It returns false if the song isn't the one that the player was looking at.
 pub fn catch_up() -> Bool {
-  (shown, free) = (copy @song, copy @saved)
+  (shown, free) = (copy @song, copy saves.own.free)
   saves.catch_up()
   is_same = @song == shown
 
   // In the free song, even another tab's hint clears the draft.
-  if not is_same or (place.anthem is none and @saved != free) { clear_draft() }
+  if not is_same or (place.anthem is none and saves.own.free != free) { clear_draft() }
   is_same
 }
 
@@ -183,8 +176,8 @@ pub fn start_over() {
 
 // The player's attempt at an anthem, or else their free song, wherever they are now.
 pub fn own_song(anthem: Anthem?) -> Song {
-  chosen = anthem else return @free_song
-  (@book.attempt(chosen) else Attempt(chosen)).song
+  chosen = anthem else return saves.free_song.song
+  (saves.book.attempt(chosen) else Attempt(chosen)).song
 }
 
 // Puts a link's song in the place of the player's own, and goes there.
@@ -220,7 +213,7 @@ fn save(song: Song, hinted: [Text], is_from_link: Bool = false) {
 
   var changed = copy saves.own
   match place.anthem {
-    none => changed.free = SavedGame { words: song.text(), hinted }
+    none => changed.free = SavedGame { words: song.text(), unscored: hinted }
     some(anthem) => changed.book.keep(anthem, song, hinted, is_from_link)
   }
 

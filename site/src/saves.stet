@@ -1,18 +1,22 @@
 // The player's songs and records, which every tab shares by the browser's storage.
 //
-// A slot that has failed to save takes in nothing more from other tabs, and would write its old
-// value over theirs. So the slots here only write, and the storage is read directly.
+// The songs are read straight from the storage, and never from a slot's value. A slot that has
+// failed to save takes in nothing more from other tabs, and would write its old value over theirs.
+// The slots do the writing, and show the notice if that fails. They also tell when what's stored
+// can't be read, and keep a copy of it before they write over it.
 import json
 import storage
 import ./rules/book { Book }
+import ./rules/free_song { FreeSong }
 import ./rules/shelf { SavedGame, Shelf }
 import ./rules/song { Song }
+import ./rules/words
 
 const free_key = "dome.game"
 const book_key = "dome.anthems"
 const best_key = "dome.best"
 
-live free_slot = storage.slot(free_key, SavedGame {}, from_text: read_free_song)
+live free_slot = storage.slot(free_key, SavedGame {}, from_text: decode_readable)
 live book_slot = storage.slot(book_key, Book())
 live best_slot = storage.slot(best_key, 0)
 
@@ -25,11 +29,17 @@ var known = read_storage()
 // The same, with any changes that this tab couldn't save.
 pub var own = @known
 
-// A change to the word list can make a saved song break the rules. The slot then keeps a copy of
-// the old text.
-fn read_free_song(text: Str) -> SavedGame? {
+// These are apart from `own`, so that saving one song doesn't make the page read the others again.
+live saved_game = @own.free
+pub live book = @own.book
+
+// The first opening stands in until a free song that can be read has been saved.
+pub live free_song = @saved_game?.read() else FreeSong { song: Song(words.openings[0]) }
+
+// To the slot, a song that breaks the rules is as unreadable as text that isn't JSON.
+fn decode_readable(text: Str) -> SavedGame? {
   stored = try json.try_decode<SavedGame>(text)
-  if Song.read(stored.words) is none { none } else { stored }
+  if stored.read() is none { none } else { stored }
 }
 
 fn read_storage() -> Shelf {
@@ -42,6 +52,7 @@ fn read_storage() -> Shelf {
 
 // Takes in what other tabs have saved. It writes nothing, since they may be about to save again.
 pub fn catch_up() {
+  // A frozen tab's slots have missed those saves too, and have to know if they can be read.
   @free_slot.read_again()
   @book_slot.read_again()
   @best_slot.read_again()

@@ -1,9 +1,17 @@
 // All that's saved of the player's singing, and what becomes of the changes that couldn't be saved.
 import json { Json }
 import ./book { Book }
+import ./free_song { FreeSong }
+import ./song { Song }
 
-pub data SavedGame { words: Text = "", hinted: List<Text> = [] }
-pub SavedGame is Json
+// A free song as it's stored.
+pub data SavedGame { words: Text = "", unscored: List<Text> = [] }
+pub SavedGame is Json { unscored as "hinted" }
+
+// Gives none if the song breaks the rules, as it may after a change to the word list.
+pub fn SavedGame.read(self) -> FreeSong? {
+  FreeSong { song: try Song.read(@words), unscored: @unscored }
+}
 
 // `free` is none until a free song has been saved.
 pub data Shelf { free: SavedGame?, book: Book, best: Int }

@@ -78,15 +78,15 @@ pub fn Song.take_back(edit self) {
   if @turns.size > 1 { @turns.truncate(@turns.size - 1) }
 }
 
-// The player's score. It counts each word once, and leaves out the opening and any that were hints.
-pub fn Song.found(self, hinted: [Text]) -> Size {
+// The player's score. It counts each word once, and leaves out the opening and the `unscored` ones.
+pub fn Song.found(self, unscored: [Text]) -> Size {
   claim result == range_list(1, @turns.size)
-    .count(at => is_first_time(@turns, at) and not hinted.has(@turns[at].choir.word.text()))
+    .count(at => is_first_time(@turns, at) and not unscored.has(@turns[at].choir.word.text()))
 
   var found = 0
   for at in 1..@turns.size {
     is_new = @turns[at].new_words > @turns[at - 1].new_words
-    if is_new and not hinted.has(@turns[at].choir.word.text()) { found += 1 }
+    if is_new and not unscored.has(@turns[at].choir.word.text()) { found += 1 }
   }
 
   found

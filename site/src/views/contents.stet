@@ -2,17 +2,17 @@
 import fields
 import extra/data_table
 import widgets/dialog
-import ../game
 import ../performance
 import ../place
 import ../rules/anthem { Anthem }
+import ../saves
 
 data Entry { anthem: Anthem, par: Int, record: Int? }
 Entry is fields.Fields
 
 pub view Contents(on.close) {
   live entries =
-    Anthem.all.map(anthem => Entry { anthem, par: anthem.par, record: game.book.record(anthem) })
+    Anthem.all.map(anthem => Entry { anthem, par: anthem.par, record: saves.book.record(anthem) })
   live columns = [
     data_table.column("anthem", "Anthem", sortable: false),
     data_table.column("par", "Par", sortable: false),
