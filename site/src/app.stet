@@ -48,10 +48,10 @@ claim before game.start_over() {
     or any performance.agrees_to_start_over(asked) returned true { asked == game.song }
 }
 
-claim before game.take_up(anthem, _, _) {
-  game.own_song(anthem).turns.size == 1
+claim before game.take_up(linked) {
+  game.own_song(linked.anthem()).turns.size == 1
     or any performance.agrees_to_replace(named, asked) returned true {
-      named == anthem and asked == game.own_song(anthem)
+      named == linked.anthem() and asked == game.own_song(named)
     }
 }
 

@@ -5,10 +5,11 @@ import ./place
 import ./rules/anthem { Anthem, Attempt }
 import ./rules/choir { Singer }
 import ./rules/draft { Draft }
-import ./rules/hint
-import ./rules/shelf { SavedGame, Shelf }
+import ./rules/free_song { FreeSong }
+import ./rules/piece { Piece, is_from_link, remembers }
+import ./rules/shelf { Shelf }
 import ./rules/song { Song }
-import ./rules/words { Letter, Word }
+import ./rules/words { Letter }
 import ./saves
 
 live other_tabs = storage.watch("dome.", on.outside_change: _ = catch_up())
@@ -18,27 +19,11 @@ pub var draft = Draft()
 // Why the word that was last offered was refused. It stays until the player types again.
 var complaint: Advice? = none
 
-live kept_attempt = if place.anthem is some(anthem) { saves.book.attempt(anthem) } else { none }
-
-pub live attempt = if place.anthem is some(anthem) {
-  some(@kept_attempt else Attempt(anthem))
-} else {
-  none
-}
-
-pub live is_unreadable = if place.anthem is none {
-  saves.is_free_song_unreadable
-} else {
-  saves.is_book_unreadable or @kept_attempt is none
-}
-
-pub live song = @attempt?.song else saves.free_song.song
-
-live hints = match @attempt {
-  none => saves.free_song.unscored
-  some(attempt) => if attempt.is_hinted { saves.book.hinted(attempt.anthem) } else { [] }
-}
-
+live reading = saves.read_piece(place.anthem)
+pub live is_unreadable = saves.is_unreadable(place.anthem) or @reading.is_spoiled_attempt
+pub live piece = @reading.piece
+pub live song = @piece.song()
+pub live attempt = @piece.as_attempt()
 pub live turn = @song.latest()
 pub live is_over = @turn.choir.is_over()
 pub live must_hold = @turn.choir.must_hold()
@@ -78,7 +63,8 @@ pub fn catch_up() -> Bool {
   saves.catch_up()
   is_same = @song == shown
 
-  // In the free song, even another tab's hint clears the draft.
+  // In the free song, another tab's hint clears the draft too, since the word that's being typed
+  // may no longer earn a point. In an anthem, a hint costs the same whichever word comes next.
   if not is_same or (place.anthem is none and saves.own.free != free) { clear_draft() }
   is_same
 }
@@ -86,125 +72,118 @@ pub fn catch_up() -> Bool {
 // Sings the draft. It's cleared even if it's refused, so that the next try can be typed at once.
 pub fn sing() {
   if not catch_up() { return }
-  @complaint = offer(@song, @draft, @hints)
+  @complaint = offer(@piece, @draft)
   @draft = Draft()
   if @complaint is none { keep_best() }
 }
 
 // Saves the song with one more turn, or else says why not.
-fn offer(so_far: Song, offered: Draft, hinted: [Text]) -> Advice? {
-  spec shown = offered.over(so_far.latest().choir.word)
-  spec is_allowed = so_far.latest().choir.allows(shown)
+fn offer(so_far: Piece, offered: Draft) -> Advice? {
+  spec shown = offered.over(so_far.song().latest().choir.word)
+  spec is_allowed = so_far.song().latest().choir.allows(shown)
+  proved require so_far == @piece
 
   // A turn is spent only on the word that the singers show, and a refused one costs nothing.
   claim (result is none) == is_allowed
   claim save.calls.size == if is_allowed { 1 } else { 0 }
-  claim before save(longer, kept) {
-    longer.turns == so_far.turns + [longer.latest()]
-      and longer.latest().choir.word == shown
-      and kept == hinted
+  claim before save(longer) {
+    longer.song().turns == so_far.song().turns + [longer.song().latest()]
+      and longer.song().latest().choir.word == shown
+      and remembers(longer, so_far, [])
   }
 
-  choir = so_far.latest().choir
+  choir = so_far.song().latest().choir
   word = offered.over(choir.word)
   var longer = copy so_far
   if not longer.sing(word) {
     return choir.refusal(word).map(refusal => advice.explain(choir, word, refusal))
   }
 
-  save(longer, hinted)
+  save(longer)
   none
 }
 
 pub fn take_hint() {
-  if catch_up() { give_hint() }
+  if catch_up() { give_hint(@piece) }
 }
 
-// Puts a good word in the draft. It won't count as found, unless the player had already sung it,
-// and in an anthem it always marks the attempt.
-fn give_hint() {
-  // A hint neither takes a turn nor loses one.
-  claim before save(kept, _) { kept == @song }
+// Puts a good word in the draft, and saves what that costs the player.
+fn give_hint(so_far: Piece) {
+  proved require so_far == @piece
 
-  // No earlier hint is forgotten, or its word would come to count as found.
-  claim before save(_, kept) {
-    every earlier in @hints { kept.has(earlier) }
+  // A hint neither takes a turn nor loses one.
+  claim before save(kept) { kept.song() == so_far.song() }
+
+  // The word that's remembered is the one that the singers show. No earlier hint is forgotten, or
+  // its word would come to count as found.
+  claim before save(kept) {
+    remembers(kept, so_far, [@draft.over(so_far.song().latest().choir.word).text()])
   }
 
-  // The word that's remembered is the one that the singers show.
-  claim before save(_, kept) { kept.has(@draft.over(@turn.choir.word).text()) }
-
-  suggested = if @attempt is some(attempt) { hint.guide(attempt) } else { hint.suggest(@song) }
-  word = suggested else return
+  word = so_far.choose_hint() else return
   @complaint = none
   @draft = Draft.of(word)
-  hinted = @hints
-  counts = @attempt is not none or not @song.has_sung(word)
-  if counts and not hinted.has(word.text()) { save(@song, hinted + [word.text()]) }
+  var hinted = copy so_far
+  if hinted.note_hint(word) { save(hinted) }
 }
 
 pub fn take_back() {
-  if catch_up() { undo_turn() }
+  if catch_up() { undo_turn(@piece) }
 }
 
 // Only an anthem's turns can be taken back.
-fn undo_turn() {
-  // Just the latest turn goes, and a hint's mark stays.
-  claim before save(shorter, kept) {
-    place.anthem is not none
-      and shorter.turns == @song.turns[..@song.turns.size - 1]
-      and kept == @hints
+fn undo_turn(so_far: Piece) {
+  proved require so_far == @piece
+
+  // Just the latest turn goes. A hint's mark stays, and so does a link's until the opening.
+  claim before save(kept) {
+    so_far is :attempt(was)
+      and kept is :attempt(now)
+      and now.anthem == was.anthem
+      and now.song.turns == was.song.turns[..was.song.turns.size - 1]
+      and now.hint_words == was.hint_words
+      and now.has_link_turns == (was.has_link_turns and now.song.turns.size > 1)
   }
 
-  if place.anthem is none { return }
+  var shorter = copy so_far.as_attempt() else return
   clear_draft()
-  if @song.turns.size == 1 { return }
-  var shorter = copy @song
+  if shorter.song.turns.size == 1 { return }
   shorter.take_back()
-  save(shorter, @hints)
+  save(:attempt(shorter))
 }
 
 pub fn start_over() {
+  claim before save(fresh) {
+    fresh.anthem() == old place.anthem and fresh.song().turns.size == 1
+  }
+
   clear_draft()
-  if place.anthem is some(anthem) { return save(Song(anthem.opening()), []) }
+  if place.anthem is some(anthem) { return save(:attempt(Attempt(anthem))) }
   others = words.openings.filter(word => word != @song.turns[0].choir.word)
 
   // The old song may have been saved without its score.
   keep_best()
-  save(Song(others[Random.below(others.size)]), [])
+  save(:free(FreeSong { song: Song(others[Random.below(others.size)]) }))
 }
 
-// The player's attempt at an anthem, or else their free song, wherever they are now.
-pub fn own_song(anthem: Anthem?) -> Song {
-  chosen = anthem else return saves.free_song.song
-  (saves.book.attempt(chosen) else Attempt(chosen)).song
-}
+// The song of the player's attempt at an anthem, or else their free song, wherever they are now.
+pub fn own_song(anthem: Anthem?) -> Song { saves.read_piece(anthem).piece.song() }
 
 // Puts a link's song in the place of the player's own, and goes there.
-pub fn take_up(anthem: Anthem?, linked: Song, is_hinted: Bool) {
-  open(anthem)
-  keep_best()
-  save_linked(linked, is_hinted)
-}
-
-fn save_linked(linked: Song, is_hinted: Bool) {
+pub fn take_up(linked: Piece) {
+  proved require is_from_link(linked)
   claim save.calls.size == 1
-  claim before save(kept, _, is_from_link) { kept == linked and is_from_link }
+  claim before save(kept) { kept == linked }
 
-  // A link earns no points, and an anthem's neither loses its mark of hints nor gains one.
-  claim before save(kept, hinted) {
-    if place.anthem is none { kept.found(hinted) == 0 } else { (hinted.size > 0) == is_hinted }
-  }
-
-  // Like a hint, a link gives the player words that they didn't find.
-  given = if place.anthem is none or is_hinted { linked.words() } else { [] }
-  save(linked, given, is_from_link: true)
+  open(linked.anthem())
+  keep_best()
+  save(linked)
 }
 
-fn save(song: Song, hinted: [Text], is_from_link: Bool = false) {
+fn save(kept: Piece) {
   claim before saves.keep(changed) {
     changed.best == saves.own.best
-      and if place.anthem is none {
+      and if kept is :free(_) {
         changed.book == saves.own.book
       } else {
         changed.free == saves.own.free
@@ -212,11 +191,7 @@ fn save(song: Song, hinted: [Text], is_from_link: Bool = false) {
   }
 
   var changed = copy saves.own
-  match place.anthem {
-    none => changed.free = SavedGame { words: song.text(), unscored: hinted }
-    some(anthem) => changed.book.keep(anthem, song, hinted, is_from_link)
-  }
-
+  changed.keep(kept)
   saves.keep(changed)
 }
 

@@ -5,7 +5,8 @@ import widgets/dialog
 import ./game
 import ./music/score { Bar }
 import ./music/speaker { Speaker }
-import ./rules/anthem { Anthem, Attempt }
+import ./rules/anthem { Anthem }
+import ./rules/piece { Piece }
 import ./rules/song { Song }
 
 // The choir is silent until the player has done something, as browsers insist, and again once the
@@ -21,24 +22,23 @@ pub live is_muted = @muted.value
 live link = router.query("song")
 live linked_number = router.query("anthem")
 
-live linked_attempt = if Anthem.read(@linked_number else "") is some(anthem) {
-  Attempt.read(anthem, @link else "", router.query("hints") is not none)
+live linked_anthem = Anthem.read(@linked_number else "")
+
+live linked = if @linked_number is not none and @linked_anthem is none {
+  none
+} else if Song.read(@link else "") is some(sung) {
+  Piece.from_link(@linked_anthem, sung, router.query("hints") is not none)
 } else {
   none
 }
 
-live linked_song = if @linked_number is none {
-  Song.read(@link else "")
-} else {
-  @linked_attempt?.song
-}
-
-pub live is_guest = @linked_song is not none
+pub live is_guest = @linked is not none
 live has_link = @link is not none or @linked_number is not none
 pub live is_link_broken = @has_link and not @is_guest
 
-pub live song = @linked_song else game.song
-pub live attempt = if @is_guest { @linked_attempt } else { game.attempt }
+pub live piece = @linked else game.piece
+pub live song = @piece.song()
+pub live attempt = @piece.as_attempt()
 pub live bars = score.compose(@song)
 pub live is_replaying = @playhead is not none
 pub live takes_input = not @is_replaying and not @is_guest and not game.is_over
@@ -125,9 +125,8 @@ fn agrees_to_start_over(own: Song, has_changed: Bool) -> Bool {
 pub action sing_on() {
   skip if running
 
-  linked = copy @linked_song else return
-  anthem = @linked_attempt?.anthem
-  is_hinted = @linked_attempt?.is_hinted else false
+  sent = copy @linked else return
+  anthem = sent.anthem()
   _ = game.catch_up()
   while game.own_song(anthem).turns.size > 1 {
     asked = game.own_song(anthem)
@@ -136,7 +135,7 @@ pub action sing_on() {
     if game.own_song(anthem) == asked { break }
   }
 
-  game.take_up(anthem, linked, is_hinted)
+  game.take_up(sent)
   return_to_game()
 }
 

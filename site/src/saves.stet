@@ -6,8 +6,10 @@
 // can't be read, and keep a copy of it before they write over it.
 import json
 import storage
+import ./rules/anthem { Anthem, Attempt }
 import ./rules/book { Book }
 import ./rules/free_song { FreeSong }
+import ./rules/piece { Piece }
 import ./rules/shelf { SavedGame, Shelf }
 import ./rules/song { Song }
 import ./rules/words
@@ -19,9 +21,6 @@ const best_key = "dome.best"
 live free_slot = storage.slot(free_key, SavedGame {}, from_text: decode_readable)
 live book_slot = storage.slot(book_key, Book())
 live best_slot = storage.slot(best_key, 0)
-
-pub live is_free_song_unreadable = @free_slot.is_unreadable
-pub live is_book_unreadable = @book_slot.is_unreadable
 
 // What the storage held when this tab last looked.
 var known = read_storage()
@@ -35,6 +34,22 @@ pub live book = @own.book
 
 // The first opening stands in until a free song that can be read has been saved.
 pub live free_song = @saved_game?.read() else FreeSong { song: Song(words.openings[0]) }
+
+// An attempt that a change to the word list has spoiled starts again from its opening.
+pub data Reading { piece: Piece, is_spoiled_attempt: Bool = false }
+
+// The player's attempt at an anthem, or else their free song.
+pub fn read_piece(anthem: Anthem?) -> Reading {
+  chosen = anthem else return Reading { piece: :free(@free_song) }
+  attempt = @book.attempt(chosen)
+  is_spoiled_attempt = attempt is none
+  Reading { piece: :attempt(attempt else Attempt(chosen)), is_spoiled_attempt }
+}
+
+// Whether the slot that holds that song can't be read at all.
+pub fn is_unreadable(anthem: Anthem?) -> Bool {
+  if anthem is none { @free_slot.is_unreadable } else { @book_slot.is_unreadable }
+}
 
 // To the slot, a song that breaks the rules is as unreadable as text that isn't JSON.
 fn decode_readable(text: Str) -> SavedGame? {

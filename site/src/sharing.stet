@@ -11,7 +11,7 @@ pub action copy_link() {
   anthem = match performance.attempt {
     none => ""
     some(attempt) =>
-      "anthem={attempt.anthem.number()}&{if attempt.is_hinted { "hints=1&" } else { "" }}"
+      "anthem={attempt.anthem.number()}&{if attempt.is_hinted() { "hints=1&" } else { "" }}"
   }
 
   link = "{window.location.origin}{window.location.pathname}?{anthem}song={performance.song.text()}"

@@ -69,32 +69,73 @@ pub fn Anthem.finish(self, turns: [Turn]) -> Int? {
 pub type Attempt {
   pub readonly anthem: Anthem,
   pub readonly song: Song,
-  pub readonly is_hinted: Bool,
+  // The words that were hints, or may have been. One is enough to mark the attempt, but each is
+  // kept, since a new hint has to count as a save in the eyes of another tab.
+  pub readonly hint_words: List<Text> = [],
+  // Whether it still has a turn that came in a link.
+  pub readonly has_link_turns: Bool = false,
 }
   claim @song.turns[0].choir.word == @anthem.opening()
 
-pub fn Attempt.new(anthem: Anthem) -> Attempt {
-  Attempt { anthem, song: Song(anthem.opening()), is_hinted: false }
-}
+pub fn Attempt.new(anthem: Anthem) -> Attempt { Attempt { anthem, song: Song(anthem.opening()) } }
 
 // Gives none if the song doesn't open as the anthem does.
-pub fn Attempt.of(anthem: Anthem, take song: Song, is_hinted: Bool) -> Attempt? {
+pub fn Attempt.of(
+  anthem: Anthem,
+  take song: Song,
+  hint_words: [Text] = [],
+  has_link_turns: Bool = false,
+) -> Attempt? {
   if song.turns[0].choir.word != anthem.opening() { return none }
-  Attempt { anthem, song, is_hinted }
+  Attempt { anthem, song, hint_words, has_link_turns }
 }
 
 // Gives none unless the words are a fair song that opens as the anthem does.
-pub fn Attempt.read(anthem: Anthem, sung: Str, is_hinted: Bool) -> Attempt? {
+pub fn Attempt.read(
+  anthem: Anthem,
+  sung: Str,
+  hint_words: [Text],
+  has_link_turns: Bool,
+) -> Attempt? {
   claim every song: Song {
     if Song.read(sung) == song and song.turns[0].choir.word == anthem.opening() {
       result is some(read_back)
         and read_back.anthem == anthem
         and read_back.song == song
-        and read_back.is_hinted == is_hinted
+        and read_back.hint_words == hint_words
+        and read_back.has_link_turns == has_link_turns
     }
   }
 
-  Attempt.of(anthem, try Song.read(sung), is_hinted)
+  Attempt.of(anthem, try Song.read(sung), hint_words, has_link_turns)
+}
+
+// A link doesn't say which of its words were hints, so if there were any, each may have been one.
+pub fn Attempt.from_link(anthem: Anthem, take song: Song, is_hinted: Bool) -> Attempt? {
+  hint_words = if is_hinted { song.words() } else { [] }
+  has_link_turns = song.turns.size > 1
+  Attempt.of(anthem, song, hint_words, has_link_turns)
+}
+
+pub fn Attempt.is_hinted(self) -> Bool { not @hint_words.is_empty() }
+
+pub fn Attempt.sing(edit self, word: Word) -> Bool { @song.sing(word) }
+
+// A link's first turn is the last to be taken back, so only the opening is free of them all.
+pub fn Attempt.take_back(edit self) {
+  claim @song.turns == (old @song.turns)[..max(old @song.turns.size - 1, 1)]
+  claim @anthem == old @anthem and @hint_words == old @hint_words
+  claim @has_link_turns == (old @has_link_turns and @song.turns.size > 1)
+
+  @song.take_back()
+  if @song.turns.size == 1 { @has_link_turns = false }
+}
+
+// Any hint marks the attempt, even of a word that has been sung. Returns false if nothing changes.
+pub fn Attempt.note_hint(edit self, word: Word) -> Bool {
+  if @hint_words.has(word.text()) { return false }
+  @hint_words.push(word.text())
+  true
 }
 
 pub fn Attempt.reached(self) -> List<Int> { @anthem.reached(@song.turns) }
@@ -104,5 +145,5 @@ pub fn Attempt.finish(self) -> Int? { @anthem.finish(@song.turns) }
 pub fn Attempt.result(self) -> Text? {
   turns = try @finish()
   verdict = if turns == @anthem.par { ", at par." } else { ". Par is {@anthem.par}." }
-  "Finished in {turns} turns{verdict}{if @is_hinted { " With hints." } else { "" }}"
+  "Finished in {turns} turns{verdict}{if @is_hinted() { " With hints." } else { "" }}"
 }

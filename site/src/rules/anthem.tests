@@ -8,7 +8,8 @@ pub const fifth_in_ten = "MEET-MIST-KISS-LOSS-VOWS-BOAS-BEAD-BIND-MINT-PINK-RING
 // An attempt at the anthem that opens as this song does.
 pub fn attempt_of(text: Str, is_hinted: Bool = false) -> Attempt {
   song = song_of(text)
-  Anthem.all.filter_map(anthem => Attempt.of(anthem, song, is_hinted)).first()
+  hint_words: List<Text> = if is_hinted { ["WING"] } else { [] }
+  Anthem.all.filter_map(anthem => Attempt.of(anthem, song, hint_words)).first()
     else panic("no anthem opens with that word")
 }
 
@@ -27,7 +28,7 @@ test "a goal that's sung out of order is an ordinary word" {
 }
 
 test "an attempt has to open as its anthem does" {
-  expect Attempt.of(:ship, song_of("SING-SONG"), false) is none
+  expect Attempt.of(:ship, song_of("SING-SONG")) is none
 }
 
 fn result_of(text: Str, is_hinted: Bool) -> Text { attempt_of(text, is_hinted).result() else "" }

@@ -1,10 +1,20 @@
 // The player's attempt at each anthem, and their record for it, as they're saved.
 import json { Json }
 import ./anthem { Anthem, Attempt }
-import ./song { Song, reads_back }
+import ./song { reads_back }
 
-data Page { words: Text, hinted: List<Text> = [], record: Int? = none, is_borrowed: Bool = false }
-Page is Json
+// An attempt as it's stored, along with its anthem's record.
+data Page {
+  words: Text,
+  hint_words: List<Text> = [],
+  record: Int? = none,
+  has_link_turns: Bool = false,
+}
+
+Page is Json {
+  hint_words as "hinted"
+  has_link_turns as "is_borrowed"
+}
 
 // An anthem that has been sung has a page, under its name.
 pub type Book { pages: Map<Text, Page> = Map() }
@@ -23,58 +33,43 @@ pub fn Book.attempt(self, anthem: Anthem) -> Attempt? {
   claim terminates
 
   page = @page(anthem)
-  Attempt.read(anthem, page.words, not page.hinted.is_empty())
+  Attempt.read(anthem, page.words, page.hint_words, page.has_link_turns)
 }
-
-pub fn Book.hinted(self, anthem: Anthem) -> List<Text> { @page(anthem).hinted }
 
 pub fn Book.record(self, anthem: Anthem) -> Int? { @page(anthem).record }
 
-// Whether the attempt still has a turn that came in a link. A spoiled one has no turns at all.
-pub fn Book.is_borrowed(self, anthem: Anthem) -> Bool {
-  @page(anthem).is_borrowed and @attempt(anthem) is not none
-}
+// Makes this its anthem's attempt, and its finish the record if it has earned that.
+pub fn Book.keep(edit self, attempt: Attempt) {
+  spec was = (old self).record(attempt.anthem)
+  spec is_unaided = attempt.hint_words.size == 0 and not attempt.has_link_turns
 
-// Makes this song the anthem's attempt, and its finish the record if it has earned that.
-pub fn Book.keep(
-  edit self,
-  anthem: Anthem,
-  song: Song,
-  hinted: [Text],
-  is_from_link: Bool = false,
-) {
-  require song.turns[0].choir.word == anthem.opening()
-  spec was = (old self).record(anthem)
-  spec finish = anthem.finish(song.turns)
-  spec is_own = not is_from_link and not (old self).is_borrowed(anthem)
-
-  claim if @attempt(anthem) returns found {
-    found is some(kept) and kept.song == song and kept.is_hinted == (hinted.size > 0)
+  claim if @attempt(attempt.anthem) returns found { found == attempt }
+  claim every other: Anthem {
+    other == attempt.anthem or @page(other) == (old self).page(other)
   }
-
-  claim every other: Anthem { other == anthem or @page(other) == (old self).page(other) }
-
-  // A link's first turn is the last to be taken back, so only the opening is free of them all.
-  claim @is_borrowed(anthem) == (not is_own and song.turns.size > 1)
 
   // A record never gets worse, and only the player's own finish without hints changes it.
-  claim if was is some(record) { @record(anthem) is some(now) and now <= record }
-  claim @record(anthem) == was or (is_own and hinted.size == 0 and @record(anthem) == finish)
+  claim if was is some(record) { @record(attempt.anthem) is some(now) and now <= record }
+  claim @record(attempt.anthem) == was
+    or (is_unaided and @record(attempt.anthem) == attempt.finish())
 
   // No such finish goes unrecorded.
-  claim if is_own and hinted.size == 0 and finish is some(turns) {
-    @record(anthem) is some(now) and now <= turns
+  claim if is_unaided and attempt.finish() is some(turns) {
+    @record(attempt.anthem) is some(now) and now <= turns
   }
 
-  proof reads_back(song)
-  is_linked = @is_borrowed(anthem) or is_from_link
-  var record = @record(anthem)
-  if not is_linked and hinted.is_empty() and anthem.finish(song.turns) is some(turns) {
+  proof reads_back(attempt.song)
+  var record = @record(attempt.anthem)
+  if not attempt.is_hinted() and not attempt.has_link_turns and attempt.finish() is some(turns) {
     record = min(turns, record else turns)
   }
 
-  is_borrowed = is_linked and song.turns.size > 1
-  @pages[anthem.name] = Page { words: song.text(), hinted, record, is_borrowed }
+  @pages[attempt.anthem.name] = Page {
+    words: attempt.song.text(),
+    hint_words: attempt.hint_words,
+    record,
+    has_link_turns: attempt.has_link_turns,
+  }
 }
 
 // What a tab's book should be, now that the storage holds `stored`. It held `known` when the tab
@@ -127,7 +122,9 @@ spec fn is_as_good(record: Int?, other: Int?) -> Bool {
 fn Page.has_attempt_of(self, other: Page) -> Bool {
   claim result == (Page { ..self, record: none } == Page { ..other, record: none })
 
-  @words == other.words and @hinted == other.hinted and @is_borrowed == other.is_borrowed
+  @words == other.words
+    and @hint_words == other.hint_words
+    and @has_link_turns == other.has_link_turns
 }
 
 fn better(record: Int?, other: Int?) -> Int? {

@@ -2,6 +2,7 @@
 import json { Json }
 import ./book { Book }
 import ./free_song { FreeSong }
+import ./piece { Piece }
 import ./song { Song }
 
 // A free song as it's stored.
@@ -15,6 +16,13 @@ pub fn SavedGame.read(self) -> FreeSong? {
 
 // `free` is none until a free song has been saved.
 pub data Shelf { free: SavedGame?, book: Book, best: Int }
+
+pub fn Shelf.keep(edit self, piece: Piece) {
+  match piece {
+    :free(free) => @free = SavedGame { words: free.song.text(), unscored: free.unscored }
+    :attempt(attempt) => @book.keep(attempt)
+  }
+}
 
 // What a tab should have, now that the storage holds `stored`. It held `known` when the tab last
 // looked, so whatever else the tab has is unsaved.
