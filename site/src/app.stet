@@ -6,6 +6,7 @@ import widgets/toasts
 import widgets/tooltips
 import ./focus
 import ./game
+import ./link
 import ./music/speaker { Speaker, WebSpeaker }
 import ./performance
 import ./place
@@ -77,7 +78,7 @@ fn press(event: KeyEvent) {
 }
 
 task report_broken_link {
-  run while performance.is_link_broken
+  run while link.is_broken
 
   toasts.show("That link's song is damaged, so here is your own.", kind: :warning)
 }

@@ -1,12 +1,11 @@
 // What's being seen and heard just now, which is the latest turn unless the song is being replayed.
-import router
 import storage
 import widgets/dialog
 import ./game
+import ./link
 import ./music/score { Bar }
 import ./music/speaker { Speaker }
 import ./rules/anthem { Anthem }
-import ./rules/piece { Piece }
 import ./rules/song { Song }
 
 // The choir is silent until the player has done something, as browsers insist, and again once the
@@ -19,24 +18,8 @@ live muted = storage.slot("dome.muted", false)
 pub live is_muted = @muted.value
 
 // A song that came in a link leaves the player's own game as it was, unless they sing on from it.
-live link = router.query("song")
-live linked_number = router.query("anthem")
-
-live linked_anthem = Anthem.read(@linked_number else "")
-
-live linked = if @linked_number is not none and @linked_anthem is none {
-  none
-} else if Song.read(@link else "") is some(sung) {
-  Piece.from_link(@linked_anthem, sung, router.query("hints") is not none)
-} else {
-  none
-}
-
-pub live is_guest = @linked is not none
-live has_link = @link is not none or @linked_number is not none
-pub live is_link_broken = @has_link and not @is_guest
-
-pub live piece = @linked else game.piece
+pub live is_guest = link.piece is not none
+pub live piece = link.piece else game.piece
 pub live song = @piece.song()
 pub live attempt = @piece.as_attempt()
 pub live bars = score.compose(@song)
@@ -75,7 +58,7 @@ pub fn stop_replay() {
 }
 
 pub fn return_to_game() {
-  if @has_link { router.replace("?") }
+  link.leave()
   @playhead = none
   begin()
 }
@@ -125,7 +108,7 @@ fn agrees_to_start_over(own: Song, has_changed: Bool) -> Bool {
 pub action sing_on() {
   skip if running
 
-  sent = copy @linked else return
+  sent = copy link.piece else return
   anthem = sent.anthem()
   _ = game.catch_up()
   while game.own_song(anthem).turns.size > 1 {

@@ -1,21 +1,14 @@
 // Ways to take a song away: as a sound file, or as a link.
 import browser
 import widgets/toasts
+import ./link
 import ./music/recording
 import ./performance
 
 pub action copy_link() {
   skip if running
 
-  // The words come last, so that a link that's cut short can't lose its mark of hints.
-  anthem = match performance.attempt {
-    none => ""
-    some(attempt) =>
-      "anthem={attempt.anthem.number()}&{if attempt.is_hinted() { "hints=1&" } else { "" }}"
-  }
-
-  link = "{window.location.origin}{window.location.pathname}?{anthem}song={performance.song.text()}"
-  if await Clipboard.write(link) {
+  if await Clipboard.write(link.write(performance.piece)) {
     toasts.show("Copied a link that plays this song.", kind: :success)
   } else {
     toasts.show("This browser wouldn't copy the link.", kind: :error)
