@@ -10,6 +10,7 @@ import ./link
 import ./music/speaker { Speaker, WebSpeaker }
 import ./performance
 import ./place
+import ./replacing
 import ./rules/words
 import ./saves
 import ./views/dome { Dome }
@@ -46,12 +47,12 @@ claim before saves.keep(_) { game.catch_up returned _ }
 // A song that has even one turn is thrown away only when the player has said yes to that very song.
 claim before game.start_over() {
   game.song.turns.size == 1
-    or any performance.agrees_to_start_over(asked) returned true { asked == game.song }
+    or any replacing.agrees_to_start_over(asked) returned true { asked == game.song }
 }
 
 claim before game.take_up(linked) {
   game.own_song(linked.anthem()).turns.size == 1
-    or any performance.agrees_to_replace(named, asked) returned true {
+    or any replacing.agrees_to_replace(named, asked) returned true {
       named == linked.anthem() and asked == game.own_song(named)
     }
 }

@@ -1,12 +1,10 @@
 // What's being seen and heard just now, which is the latest turn unless the song is being replayed.
 import storage
-import widgets/dialog
 import ./game
 import ./link
 import ./music/score { Bar }
 import ./music/speaker { Speaker }
 import ./rules/anthem { Anthem }
-import ./rules/song { Song }
 
 // The choir is silent until the player has done something, as browsers insist, and again once the
 // last chord has died away.
@@ -71,72 +69,6 @@ pub fn open(anthem: Anthem?) {
 pub fn take_back() {
   game.take_back()
   return_to_game()
-}
-
-pub action start_new_song() {
-  skip if running
-
-  _ = game.catch_up()
-  var has_changed = false
-  while game.song.turns.size > 1 {
-    asked = copy game.song
-    if not await agrees_to_start_over(asked, has_changed) { return }
-
-    // A yes counts for nothing if another tab changed the song while the question waited.
-    _ = game.catch_up()
-    if game.song == asked { break }
-    has_changed = true
-  }
-
-  game.start_over()
-  return_to_game()
-}
-
-fn agrees_to_start_over(own: Song, has_changed: Bool) -> Bool {
-  claim dialog.confirm returned result
-
-  is_over = own.latest().choir.is_over()
-  warning = "Yours {if is_over { "has ended" } else { "can still go on" }}, and it won't be kept."
-  await dialog.confirm(
-    if game.attempt is none { "Start a new song?" } else { "Start this anthem again?" },
-    detail: if has_changed { "{warning} It's now {progress(own)}." } else { warning },
-    accept: "Start anew",
-    decline: if is_over { "Keep it" } else { "Keep singing" },
-  )
-}
-
-pub action sing_on() {
-  skip if running
-
-  sent = copy link.piece else return
-  anthem = sent.anthem()
-  _ = game.catch_up()
-  while game.own_song(anthem).turns.size > 1 {
-    asked = game.own_song(anthem)
-    if not await agrees_to_replace(anthem, asked) { return }
-    _ = game.catch_up()
-    if game.own_song(anthem) == asked { break }
-  }
-
-  game.take_up(sent)
-  return_to_game()
-}
-
-fn agrees_to_replace(anthem: Anthem?, own: Song) -> Bool {
-  claim dialog.confirm returned result
-
-  name = if anthem is some(it) { "attempt at anthem {it.number()}" } else { "free song" }
-  await dialog.confirm(
-    "Replace your {name}?",
-    detail: "Yours is {progress(own)}, and it won't be kept.",
-    accept: "Replace it",
-    decline: "Keep it",
-  )
-}
-
-// As in "at RING after 1 turn".
-fn progress(own: Song) -> Text {
-  "at {own.latest().choir.word.text()} after {(own.turns.size - 1).with_noun("turn", "turns")}"
 }
 
 task keep_sounding {

@@ -3,6 +3,7 @@ import icons { Icon }
 import widgets/dialog
 import ../game
 import ../performance
+import ../replacing
 import ../rules/choir { full_breath }
 import ../rules/night { words_an_hour }
 import ../rules/words
@@ -40,7 +41,7 @@ pub view Masthead() {
           class="ghost icon"
           aria-label={@restart}
           data-tip={@restart}
-          on.click={performance.start_new_song()}
+          on.click={replacing.start_new_song()}
         >
           <Icon name={icons.rotate_ccw}/>
         </button>

@@ -2,6 +2,7 @@
 import ../advice
 import ../game
 import ../performance
+import ../replacing
 import ./keyboard { Keyboard }
 
 pub view Panel() {
@@ -43,7 +44,7 @@ view Ending() {
   <p>{advice.ending(game.turn.choir)} " " {advice.summary(game.turn)}</p>
   <div class="row">
     <button class="primary" on.click={performance.replay_from(0)}>"Hear it from the start"</button>
-    <button on.click={performance.start_new_song()}>
+    <button on.click={replacing.start_new_song()}>
       if game.attempt is none { "Sing another" } else { "Start again" }
     </button>
   </div>
@@ -65,7 +66,7 @@ view Invitation() {
   <div class="row">
     <button class="primary" autofocus on.click={performance.replay_from(0)}>"Listen"</button>
     if not performance.song.latest().choir.is_over() {
-      <button on.click={performance.sing_on()}>"Sing on from here"</button>
+      <button on.click={replacing.sing_on()}>"Sing on from here"</button>
     }
     if performance.attempt is some(attempt) {
       <button on.click={performance.open(attempt.anthem)}>"Try this anthem"</button>
