@@ -1,5 +1,39 @@
 @import "stet/look";
 
+/* Tailwind turns the variants below into plain media queries. The page uses none of its classes,
+   and leaves out its theme and base styles. */
+@import "tailwindcss/utilities";
+
+/*
+ * Every window has one of three layouts.
+ *
+ *   stacked  The dome, the choir, the keys and the written song are in one column. It's for any
+ *            window that gets neither of the others, such as an upright phone.
+ *   beside   The choir is on the left and the keys are on the right, with the written song below.
+ *            It's for a wide window that's too short to stack them, such as a phone held sideways.
+ *   large    The title and the hours are on the left of the stage, and the written song is on its
+ *            right. It's for a window that's both wide and tall.
+ *
+ * A sheet's plain rules are for the stacked layout, and `@variant large { … }` changes them for
+ * that one. A size that matters to just one part is in that part's sheet, as a plain `@media`.
+ * test/layout.py reads the sizes from all of the sheets, so write them in rem.
+ */
+@custom-variant beside (@media (orientation: landscape) and ((height < 36rem) or ((width < 66rem) and (height < 44rem))));
+@custom-variant large (@media (width >= 66rem) and (height >= 36rem));
+
+/* The tighter windows of those two layouts, in which some parts give up a little. */
+@custom-variant narrow-beside { @variant beside { @media (width < 66rem) { @slot; } } }
+@custom-variant short-large { @variant large { @media (height < 44rem) { @slot; } } }
+
+/* Any window that isn't large. */
+@custom-variant small { @media (width < 66rem), (height < 36rem) { @slot; } }
+
+/* A phone's keys are narrow, whichever way up it's held. */
+@custom-variant narrow-keys {
+  @media (width < 34rem) { @slot; }
+  @variant narrow-beside { @slot; }
+}
+
 @palette { color: #e9b860; gray: cool }
 
 :root {
@@ -30,7 +64,7 @@ dialog, .toast { background: #1a162c; color: var(--ink); }
 .toasts { width: 14.5rem; }
 
 /* On a small one they're at the top, where the page makes room for two, or for one and a notice. */
-@media (width < 66rem), (height < 36rem) {
+@variant small {
   .toasts { --toasts-inset: 0 auto auto 0.6rem; width: min(100% - 1.2rem, 26rem); }
 
   .toast {
@@ -51,8 +85,7 @@ dialog, .toast { background: #1a162c; color: var(--ink); }
   :root { --advice-height: 2.6rem; --singer-width: 4.2rem; }
 }
 
-/* A phone that's held sideways, or any window that's too short to have the keys under the choir. */
-@media (orientation: landscape) and ((height < 36rem) or ((width < 66rem) and (height < 44rem))) {
+@variant beside {
   :root {
     --column: 0.5vw;
     --key-height: clamp(2.1rem, 25vh - 2.9rem, 3rem);

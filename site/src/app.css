@@ -1,3 +1,4 @@
+/* style.css lists the layouts, and says which windows get each. */
 .page {
   position: relative;
   isolation: isolate;
@@ -58,8 +59,7 @@ main {
   font: inherit;
 }
 
-/* A short window, such as a phone held sideways, has the choir on the left, and the keys on the right. */
-@media (orientation: landscape) and ((height < 36rem) or ((width < 66rem) and (height < 44rem))) {
+@variant beside {
   .screen {
     grid-template:
       "dome masthead" 2.75rem
@@ -82,7 +82,7 @@ main {
   }
 }
 
-@media (width >= 66rem) and (height >= 36rem) {
+@variant large {
   .page {
     grid-template: "masthead stage sheet" auto "hours stage sheet" minmax(0, 1fr) / 14.5rem 1fr 14.5rem;
     height: 100dvh;

@@ -70,15 +70,14 @@ stop, .wall, .stars { transition: stop-color 4s, fill 4s, opacity 4s; }
 }
 
 /* In a short window, so has an anthem's result. */
-@media (orientation: portrait) and (height < 44rem), (width >= 66rem) and (36rem <= height < 44rem) {
-  :global(.finished) .herald { display: none; }
-}
+@media (orientation: portrait) and (height < 44rem) { :global(.finished) .herald { display: none; } }
+@variant short-large { :global(.finished) .herald { display: none; } }
 
-@media (orientation: landscape) and ((height < 36rem) or ((width < 66rem) and (height < 44rem))) {
+@variant beside {
   .dome { padding-top: var(--toast-room); }
 }
 
 /* A large dome has room for the banner above its echoes. */
-@media (width >= 66rem) and (height >= 36rem) {
+@variant large {
   [role="status"] { height: 0; }
 }

@@ -46,16 +46,16 @@ i {
 @keyframes bloom { 12%, 60% { opacity: 1; } }
 @keyframes ascend { 15%, 70% { opacity: 1; } to { top: 15%; rotate: 180deg; } }
 
-@media (width < 27rem), (orientation: landscape) and (width < 66rem) and (height < 44rem) {
-  .result :global(svg) { display: none; }
-}
+/* A narrow result has no room for its sparkles. */
+@media (width < 27rem) { .result :global(svg) { display: none; } }
+@variant narrow-beside { .result :global(svg) { display: none; } }
 
-@media (width >= 66rem) and (height >= 36rem) {
+@variant large {
   .result { margin-block: 0.6rem 0.4rem; padding-block: 0.3em; font-size: clamp(1.2rem, 1.9vw, 1.7rem); }
 }
 
 /* A short dome can't spare any height, but has room for this above its echoes. */
-@media (width >= 66rem) and (36rem <= height < 44rem) {
+@variant short-large {
   .finale { height: 0; }
   .result { margin-block: 0.3rem 0; padding-block: 0.15em; font-size: 1.1rem; }
 }

@@ -35,7 +35,7 @@ li[aria-current="true"] :is(b, small) { color: inherit; font-weight: 700; }
   touch-action: manipulation;
 }
 
-@media (width >= 66rem) and (height >= 36rem) {
+@variant large {
   .anthem { order: -1; flex-wrap: wrap; gap: 0.6rem 0; background: none; }
   h2 { display: block; }
   ol { width: 100%; justify-content: space-between; }

@@ -25,7 +25,7 @@ dd { margin: 0; font: 1.1rem/1 var(--font-heading); }
   :global(.page:has(.anthem):has(.toast, .notices [role])) :is(ol, p) { display: none; }
 }
 
-@media (width >= 66rem) and (height >= 36rem) {
+@variant large {
   section {
     align-self: end;
     grid-template-columns: 1fr;
@@ -46,7 +46,7 @@ dd { margin: 0; font: 1.1rem/1 var(--font-heading); }
 }
 
 /* In a short window, the goals take the room that's between the hours. */
-@media (width >= 66rem) and (36rem <= height < 44rem) {
+@variant short-large {
   section:has(:global(.anthem)) { gap: 0.5rem; padding-block: 0.7rem; }
   section:has(:global(.anthem)) ol { gap: 0.1rem; }
 }

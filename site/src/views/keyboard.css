@@ -59,7 +59,7 @@
 }
 
 /* A narrow key has no room for the count beside its letter. */
-@media (width < 34rem), (orientation: landscape) and (width < 66rem) and (height < 44rem) {
+@variant narrow-keys {
   .echoing { padding-top: 0.55rem; line-height: 1; }
   .echoing small { top: 1px; right: 2px; }
 }

@@ -18,7 +18,7 @@ dd { margin: 0.15rem 0 0.9rem; }
   .tools .book { flex: none; padding-inline: 0.2rem; font-size: 0.9rem; }
 }
 
-@media (width >= 66rem) and (height >= 36rem) {
+@variant large {
   header { display: grid; justify-content: start; gap: 0.6rem; }
   h1 { font-size: 2.7rem; }
   h1 span { display: block; font-size: 1.6rem; }

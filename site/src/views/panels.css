@@ -34,7 +34,7 @@ button { min-height: 2.6rem; padding-inline: 1.1rem; }
 .advice.ready { color: var(--gold); }
 .advice.urgent, .advice.refused { color: var(--alarm); }
 
-@media (orientation: landscape) and ((height < 36rem) or ((width < 66rem) and (height < 44rem))) {
+@variant beside {
   .panel { place-self: end center; }
 }
 

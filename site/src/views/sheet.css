@@ -60,7 +60,7 @@ path { fill: none; stroke: var(--voice); stroke-width: 2; vector-effect: non-sca
   aside { max-height: min(26rem, 100svh - 3 * var(--key-height) - 2 * var(--toast-height) - 3.5rem); }
 }
 
-@media (width >= 66rem) and (height >= 36rem) {
+@variant large {
   aside { align-self: start; max-height: 100%; margin: 0; background: var(--pane); }
 }
 
