@@ -15,6 +15,20 @@ test "typing a word changes the letters, the breaths and the keys" {
   expect dark_keys(tab) == "G3 I2 S3"
 }
 
+test "the example in README.md runs as it's shown there" {
+  tab = open_game()
+  for (typed, sung, breaths, echoes) in [
+    ("SONG", "SONG", [2, 3, 2, 2], "I3"),
+    ("LONE", "LONE", [3, 2, 1, 3], "G3 I2 S3"),
+    ("BONE", "BONE", [3, 1, 0, 2], "G2 I1 L3 S2"),
+    ("CONE", "BONE", [3, 1, 0, 2], "G2 I1 L3 S2"),
+    ("BORE", "BORE", [2, 0, 3, 1], "G1 L2 N3 S1"),
+  ] {
+    enter_words(tab, typed)
+    expect shown_word(tab) == sung and shown_breaths(tab) == breaths and shown_echoes(tab) == echoes
+  }
+}
+
 test "a singer can be picked and given a letter with the pointer" {
   tab = open_game()
   tab.click("Tenor: I, breath 3 of 3")
