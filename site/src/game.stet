@@ -153,12 +153,16 @@ fn undo_turn(so_far: Piece) {
 }
 
 pub fn start_over() {
-  claim before save(fresh) {
-    fresh.anthem() == old place.anthem and fresh.song().turns.size == 1
-  }
-
   clear_draft()
-  if place.anthem is some(anthem) { return save(:attempt(Attempt(anthem))) }
+  save_opening(place.anthem)
+}
+
+// An anthem returns to its own opening, and the free song takes a different one.
+fn save_opening(anthem: Anthem?) {
+  proved require anthem == place.anthem
+  claim before save(fresh) { fresh.anthem() == anthem and fresh.song().turns.size == 1 }
+
+  if anthem is some(chosen) { return save(:attempt(Attempt(chosen))) }
   others = words.openings.filter(word => word != @song.turns[0].choir.word)
 
   // The old song may have been saved without its score.
